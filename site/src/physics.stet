@@ -1,0 +1,53 @@
+// How one body moves under gravity, a trapeze and the net. Nothing here knows that there are two
+// flyers, so nothing here can arrange for one to see the other move in a straight line.
+import ./space { Vector, centimeter, instants_per_second, meter }
+
+pub const gravity = 981 * centimeter / (instants_per_second * instants_per_second)
+pub const net_height = 2 * meter
+
+// Limbs that hold a bar are never quite limp.
+const lightest_grip = gravity / 20
+
+// A flyer who is lying still is this far below the net's rim.
+const net_sag = 25 * centimeter
+
+// The velocity is the step that brought the body to where it is.
+pub data Body { at: Vector, velocity: Vector = Vector {} }
+
+// The body an instant later. The push is what everything but gravity adds to its velocity.
+pub fn Body.stepped(self, push: Vector) -> Body {
+  velocity = Vector { x: @velocity.x + push.x, y: @velocity.y + push.y - gravity }
+  Body { at: @at.plus(velocity), velocity }
+}
+
+// How hard the body has to be pulled toward the pivot, to be at this radius after its next step.
+fn tension(body: Body, pivot: Vector, radius: Int) -> Int {
+  body.stepped(Vector {}).at.minus(pivot).length() - radius
+}
+
+// What a rigid trapeze does to its own bar.
+pub fn trapeze_push(bar: Body, pivot: Vector, radius: Int) -> Vector {
+  pivot.minus(bar.at).with_length(tension(bar, pivot, radius))
+}
+
+// What a trapeze does to a flyer who holds it. At full stretch the flyer is a plain pendulum. After
+// a catch, their arms are a damped spring that brings them to full stretch.
+pub fn grip_push(flyer: Body, pivot: Vector, full_stretch: Int) -> Vector {
+  claim result != Vector {}
+
+  radius = flyer.at.minus(pivot).length()
+  outward_speed = radius - flyer.at.minus(flyer.velocity).minus(pivot).length()
+  next_radius = radius + outward_speed * 2 / 3 + (full_stretch - radius) / 30
+  needed = tension(flyer, pivot, next_radius)
+  strength = if needed.abs() < lightest_grip { lightest_grip } else { needed }
+  pivot.minus(flyer.at).with_length(strength)
+}
+
+// The net is a damped spring that can only push up, and it drags on whoever slides along it.
+pub fn net_push(flyer: Body) -> Vector {
+  depth = net_height - flyer.at.y
+  if depth < 0 { return Vector {} }
+
+  spring = depth * gravity / net_sag
+  Vector { x: -flyer.velocity.x / 8, y: max(0, spring - flyer.velocity.y / 8) }
+}
