@@ -1,0 +1,142 @@
+// Where everything is at one instant, and how one instant leads to the next.
+import ./physics { Body, grip_push, net_height, net_push, trapeze_push }
+import ./rig { Flyer, Pair, Routine, pair, reach }
+import ./space { Vector }
+
+// What has hold of a flyer from this instant to the next.
+pub type Support = own_bar | nothing | far_bar | net
+
+// Each bar is listed under the flyer who starts on it.
+pub data Scene { instant: Int, bodies: Pair<Body>, supports: Pair<Support>, bars: Pair<Body> }
+
+pub fn opening_scene(routine: Routine) -> Scene {
+  bodies = pair(flyer => Body { at: flyer.start(routine.of(flyer).height) })
+  Scene {
+    instant: 0,
+    bars: pair(flyer => Body { at: on_bar_circle(flyer, bodies.of(flyer).at) }),
+    bodies,
+    supports: Pair { galla: :own_bar, teo: :own_bar },
+  }
+}
+
+pub fn Scene.place(self, flyer: Flyer) -> Vector { @bodies.of(flyer).at }
+pub fn Scene.is_flying(self, flyer: Flyer) -> Bool { @supports.of(flyer) == :nothing }
+pub fn Scene.both_fly(self) -> Bool { @is_flying(:galla) and @is_flying(:teo) }
+pub fn Scene.holds_a_bar(self, flyer: Flyer) -> Bool { @supports.of(flyer) is :own_bar | :far_bar }
+
+// Where a flyer sees their partner.
+pub fn Scene.sighting(self, viewer: Flyer) -> Vector {
+  @place(viewer.partner()).minus(@place(viewer))
+}
+
+pub fn Scene.next(self, routine: Routine) -> Scene {
+  // Each lets go on cue, and not before.
+  claim every flyer: Flyer {
+    if @supports.of(flyer) == :own_bar {
+      result.supports.of(flyer)
+        == if result.instant < routine.of(flyer).release {
+          Support.own_bar
+        } else {
+          Support.nothing
+        }
+    }
+  }
+
+  // Nobody catches a bar that's out of reach, or that their partner is still on.
+  claim every flyer: Flyer {
+    if @supports.of(flyer) != :far_bar and result.supports.of(flyer) == :far_bar {
+      result.bars.of(flyer.partner()).at.minus(result.place(flyer)).length() <= reach
+        and result.supports.of(flyer.partner()) != :own_bar
+    }
+  }
+
+  // Nobody who is falling gets past the net.
+  claim every flyer: Flyer {
+    if @is_flying(flyer) and result.place(flyer).y <= net_height {
+      result.supports.of(flyer) == :net
+    }
+  }
+
+  // Nobody slips from the far bar, or out of the net.
+  claim every flyer: Flyer {
+    if @supports.of(flyer) is :far_bar | :net { result.supports.of(flyer) == @supports.of(flyer) }
+  }
+
+  bodies = pair(flyer => @bodies.of(flyer).stepped(@push_on(flyer)))
+  bars = pair(owner => @next_bar(owner, bodies, routine))
+  moved = Scene { instant: @instant + 1, bodies, bars, supports: @supports }
+  Scene { ..moved, supports: pair(flyer => moved.next_support(flyer, routine)) }
+}
+
+fn Scene.push_on(self, flyer: Flyer) -> Vector {
+  body = @bodies.of(flyer)
+  match @supports.of(flyer) {
+    :own_bar => grip_push(body, flyer.pivot(), flyer.full_stretch())
+    :far_bar => grip_push(body, flyer.partner().pivot(), flyer.partner().full_stretch())
+    :net => net_push(body)
+    :nothing => Vector {}
+  }
+}
+
+fn Scene.next_support(self, flyer: Flyer, routine: Routine) -> Support {
+  match @supports.of(flyer) {
+    :own_bar if @instant >= routine.of(flyer).release => :nothing
+    :nothing if @place(flyer).y <= net_height => :net
+    :nothing if @can_catch(flyer) => :far_bar
+    else => @supports.of(flyer)
+  }
+}
+
+fn Scene.can_catch(self, flyer: Flyer) -> Bool {
+  @supports.of(flyer.partner()) != :own_bar and @distance_to_far_bar(flyer) <= reach
+}
+
+pub fn Scene.distance_to_far_bar(self, flyer: Flyer) -> Int {
+  @bars.of(flyer.partner()).at.minus(@place(flyer)).length()
+}
+
+// A bar weighs next to nothing, so it goes wherever its holder goes. Letting go checks it, and it
+// swings on with a third of its speed.
+fn Scene.next_bar(self, owner: Flyer, next_bodies: Pair<Body>, routine: Routine) -> Body {
+  var bar = @bars.of(owner)
+  if @holder(owner) is some(holder) {
+    limbs = bar.at.minus(@place(holder)).scaled(4, 5)
+    at = on_bar_circle(owner, next_bodies.of(holder).at.plus(limbs))
+    return Body { at, velocity: at.minus(bar.at) }
+  }
+
+  if @instant == routine.of(owner).release { bar.velocity = bar.velocity.scaled(1, 3) }
+  bar.stepped(trapeze_push(bar, owner.pivot(), owner.trapeze_length))
+}
+
+fn Scene.holder(self, owner: Flyer) -> Flyer? {
+  if @supports.of(owner) == :own_bar { return owner }
+  if @supports.of(owner.partner()) == :far_bar { return owner.partner() }
+  none
+}
+
+// The nearest that this flyer's bar can come to a place.
+fn on_bar_circle(owner: Flyer, place: Vector) -> Vector {
+  owner.pivot().plus(place.minus(owner.pivot()).with_length(owner.trapeze_length))
+}
+
+// This is what the page is about. Take any three instants in a row. If both are falling at the
+// middle one, each sees the other take exactly the same step twice. If one is falling and the other
+// holds a bar, the second step differs from the first.
+pub proof fn the_line_is_straight_until_one_holds_a_bar(
+  before: Scene,
+  routine: Routine,
+  viewer: Flyer,
+) {
+  spec now = before.next(routine)
+  spec after = now.next(routine)
+  spec is_steady = is_halfway(before.sighting(viewer), now.sighting(viewer), after.sighting(viewer))
+  claim if now.both_fly() { is_steady }
+  claim every holder: Flyer {
+    if now.holds_a_bar(holder) and now.is_flying(holder.partner()) { not is_steady }
+  }
+}
+
+spec fn is_halfway(from: Vector, middle: Vector, to: Vector) -> Bool {
+  to.x - middle.x == middle.x - from.x and to.y - middle.y == middle.y - from.y
+}

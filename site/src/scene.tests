@@ -1,0 +1,29 @@
+import ./rig { Part }
+import ./space { centimeter }
+
+fn scene_at(routine: Routine, instant: Int) -> Scene {
+  var scene = opening_scene(routine)
+  for _ in 0..instant { scene = scene.next(routine) }
+  scene
+}
+
+test "each flyer holds on until their own cue" {
+  routine = Pair { galla: Part { height: 80, release: 90 }, teo: Part { height: 90, release: 110 } }
+  expect scene_at(routine, 89).supports == Pair { galla: :own_bar, teo: :own_bar }
+  expect scene_at(routine, 90).supports == Pair { galla: :nothing, teo: :own_bar }
+  expect scene_at(routine, 109).supports == Pair { galla: :nothing, teo: :own_bar }
+  expect scene_at(routine, 110).supports == Pair { galla: :nothing, teo: :nothing }
+}
+
+test "no rope stretches, and a bar that's held stays within reach" (routine: Routine) {
+  var scene = opening_scene(routine)
+  for _ in 0..300 {
+    scene = scene.next(routine)
+    for owner in Flyer.all {
+      bar = scene.bars.of(owner).at
+      expect (bar.minus(owner.pivot()).length() - owner.trapeze_length).abs() < centimeter
+      holder = scene.holder(owner) else continue
+      expect bar.minus(scene.place(holder)).length() < reach + 15 * centimeter
+    }
+  }
+}
