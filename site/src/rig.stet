@@ -57,6 +57,16 @@ pub type Release = Int where earliest_release <= it <= latest_release
 pub data Part { height: Height, release: Release }
 pub type Routine = Pair<Part>
 
+pub fn routine_of(galla: (Height, Release), teo: (Height, Release)) -> Routine {
+  Pair {
+    galla: Part { height: galla.0, release: galla.1 },
+    teo: Part { height: teo.0, release: teo.1 },
+  }
+}
+
+// What they have flown for thirty years.
+pub const usual_routine = routine_of((93, 87), (91, 99))
+
 // Galla hangs 6.2 m from a pivot that's 6.6 m left of the middle, and √(6.2² − 3²) is 5.426.
 expect Flyer.galla.start(75) == Vector { x: -12_025_863, y: 7_500_000 }
 expect Flyer.teo.start(95) == Vector { x: 13_326_068, y: 9_500_000 }

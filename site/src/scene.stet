@@ -23,6 +23,7 @@ pub fn Scene.place(self, flyer: Flyer) -> Vector { @bodies.of(flyer).at }
 pub fn Scene.is_flying(self, flyer: Flyer) -> Bool { @supports.of(flyer) == :nothing }
 pub fn Scene.both_fly(self) -> Bool { @is_flying(:galla) and @is_flying(:teo) }
 pub fn Scene.holds_a_bar(self, flyer: Flyer) -> Bool { @supports.of(flyer) is :own_bar | :far_bar }
+pub fn Scene.has_arrived(self, flyer: Flyer) -> Bool { @supports.of(flyer) is :far_bar | :net }
 
 // Where a flyer sees their partner.
 pub fn Scene.sighting(self, viewer: Flyer) -> Vector {

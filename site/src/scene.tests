@@ -1,4 +1,4 @@
-import ./rig { Part }
+import ./rig { routine_of }
 import ./space { centimeter }
 
 fn scene_at(routine: Routine, instant: Int) -> Scene {
@@ -8,7 +8,7 @@ fn scene_at(routine: Routine, instant: Int) -> Scene {
 }
 
 test "each flyer holds on until their own cue" {
-  routine = Pair { galla: Part { height: 80, release: 90 }, teo: Part { height: 90, release: 110 } }
+  routine = routine_of((80, 90), (90, 110))
   expect scene_at(routine, 89).supports == Pair { galla: :own_bar, teo: :own_bar }
   expect scene_at(routine, 90).supports == Pair { galla: :nothing, teo: :own_bar }
   expect scene_at(routine, 109).supports == Pair { galla: :nothing, teo: :own_bar }

@@ -1,0 +1,101 @@
+// A routine played out from the perches to the end. All three mosaics are drawn from one of these.
+import ./rig { Flyer, Routine }
+import ./scene { Scene, opening_scene }
+import ./space { Vector, centimeter }
+
+// Hands whose palms come this close brush fingers.
+pub const brushing_distance = 12 * centimeter
+
+// A performance goes on for this many instants after the second flyer has caught or landed.
+const curtain_call = 55
+
+// Every routine is over long before this instant.
+const time_limit = 400
+
+pub type Performance { pub readonly routine: Routine, pub readonly scenes: List<Scene> }
+  // Nothing is staged. Each scene is what the physics makes of the one before.
+  claim @scenes.size >= 1 and @scenes[0] == opening_scene(@routine)
+  claim every i in 1..@scenes.size { @scenes[i] == @scenes[i - 1].next(@routine) }
+
+pub fn Performance.new(routine: Routine) -> Performance {
+  claim result.routine == routine
+
+  var scenes: List<Scene> = [opening_scene(routine)]
+  var instants_settled = 0
+  while instants_settled <= curtain_call and scenes.size <= time_limit {
+    scene = scenes[scenes.size - 1].next(routine)
+    if scene.has_arrived(:galla) and scene.has_arrived(:teo) { instants_settled += 1 }
+    scenes.push(scene)
+  }
+
+  Performance { routine, scenes }
+}
+
+pub fn Performance.last_instant(self) -> Int { @scenes.size - 1 }
+
+pub fn Performance.catches(self, flyer: Flyer) -> Bool {
+  @scenes[@last_instant()].supports.of(flyer) == :far_bar
+}
+
+pub fn Performance.catch_count(self) -> Int { Flyer.all.count(flyer => @catches(flyer)) }
+
+// The instants that get a tile in the border.
+pub fn Performance.shared_instants(self) -> List<Int> {
+  claim result == range_list(0, @scenes.size).filter(instant => {
+    @scenes[instant].supports.galla == :nothing and @scenes[instant].supports.teo == :nothing
+  })
+
+  var shared = List<Int>()
+  for instant, scene in @scenes {
+    if scene.both_fly() { shared.push(instant) }
+  }
+
+  shared
+}
+
+// How far apart the outstretched hands are, some tenths of the way from an instant to the next. The
+// flyers close by about 25 cm in an instant, so whole instants would step over a touch.
+pub data Pass { instant: Int, tenths: Int, gap: Int }
+
+pub fn Pass.is_brush(self) -> Bool { @gap <= brushing_distance }
+
+// The moment they pass, which is when their hands are closest while both are in flight.
+pub fn Performance.closest_pass(self) -> Pass? {
+  claim (result is none) == every i in 0..@last_instant() { not @scenes[i].both_fly() }
+  claim if result is some(pass) {
+    0 <= pass.instant < @last_instant()
+      and 0 <= pass.tenths < 10
+      and @scenes[pass.instant].both_fly()
+      and pass.gap == @hand_gap(pass.instant, pass.tenths)
+  }
+
+  claim if result is some(pass) {
+    every i in 0..@last_instant() {
+      every tenths in 0..10 {
+        if @scenes[i].both_fly() { pass.gap <= @hand_gap(i, tenths) }
+      }
+    }
+  }
+
+  var closest: Pass? = none
+  for instant in 0..@last_instant() {
+    if not @scenes[instant].both_fly() { continue }
+    for tenths in 0..10 {
+      gap = @hand_gap(instant, tenths)
+      if closest is some(pass) and pass.gap <= gap { continue }
+      closest = Pass { instant, tenths, gap }
+    }
+  }
+
+  closest
+}
+
+fn Performance.hand_gap(self, instant: Int, tenths: Int) -> Int {
+  from = between_hands(@scenes[instant])
+  to = between_hands(@scenes[instant + 1])
+  from.plus(to.minus(from).scaled(tenths, 10)).length()
+}
+
+fn between_hands(scene: Scene) -> Vector {
+  scene.sighting(:galla).plus(Flyer.teo.outstretched_hand()).minus(Flyer.galla.outstretched_hand())
+}

@@ -1,0 +1,77 @@
+import ./rig { routine_of, usual_routine }
+import ./space { meter }
+
+// A textbook pendulum and then a textbook parabola, in meters and seconds. It shares no code with
+// the page's physics.
+fn textbook_place(pivot_x: F64, length: F64, height: F64, release: F64, time: F64) -> (F64, F64) {
+  side = if pivot_x < 0.0 { -1.0 } else { 1.0 }
+  var angle = side * ((10.5 - height) / length).acos()
+  var spin = 0.0
+  for _ in 0..2000 {
+    spin -= 9.81 / length * angle.sin() * release / 2000.0
+    angle += spin * release / 2000.0
+  }
+
+  flight = time - release
+  x = pivot_x + length * angle.sin() + length * spin * angle.cos() * flight
+  y = 10.5 - length * angle.cos() + length * spin * angle.sin() * flight
+  (x, y - 9.81 * flight * flight / 2.0)
+}
+
+// The page's first step from rest is a whole instant's fall, so it runs half an instant ahead.
+test "every flight is within 3 cm of the textbook's" (routine: Routine) {
+  performance = Performance(routine)
+  for (flyer, pivot_x, length) in [(Flyer.galla, -6.6, 6.2), (Flyer.teo, 6.6, 6.8)] {
+    scene = performance.scenes.last_where(s => s.is_flying(flyer)) else panic("nobody flew")
+    height = F64(routine.of(flyer).height) / 10.0
+    release = F64(routine.of(flyer).release) / 50.0
+    (x, y) = textbook_place(pivot_x, length, height, release, (F64(scene.instant) + 0.5) / 50.0)
+    expect (F64(scene.place(flyer).x) / F64(meter) - x).abs() < 0.03
+    expect (F64(scene.place(flyer).y) / F64(meter) - y).abs() < 0.03
+  }
+}
+
+test "everyone ends on the far bar or in the net, and never nears the floor" (routine: Routine) {
+  scenes = Performance(routine).scenes
+  for flyer in Flyer.all {
+    expect scenes[scenes.size - 1].has_arrived(flyer)
+    for scene in scenes {
+      expect scene.place(flyer).y > 80 * centimeter
+      if scene.supports.of(flyer) == :net { expect scene.place(flyer).x.abs() < 11 * meter }
+    }
+  }
+}
+
+test "the partner's path turns, and doesn't just speed up, beside a bar" (routine: Routine) {
+  scenes = Performance(routine).scenes
+  for i in 1..scenes.size - 1 {
+    is_beside_the_line = scenes[i - 1].both_fly() or scenes[i + 1].both_fly()
+    if not is_beside_the_line or not Flyer.all.any(f => scenes[i].holds_a_bar(f)) { continue }
+    step = scenes[i].sighting(:galla).minus(scenes[i - 1].sighting(:galla))
+    next_step = scenes[i + 1].sighting(:galla).minus(scenes[i].sighting(:galla))
+    expect step.x * next_step.y != step.y * next_step.x
+  }
+}
+
+test "in the usual routine both catch, and their hands stay apart" {
+  performance = Performance(usual_routine)
+  expect performance.catch_count() == 2
+  expect performance.shared_instants().first() == 99
+  expect performance.closest_pass()?.is_brush() == false
+}
+
+test "they can brush hands and both catch" {
+  performance = Performance(routine_of((93, 95), (91, 97)))
+  expect performance.catch_count() == 2 and performance.closest_pass()?.is_brush() == true
+}
+
+test "hands that pass 13 cm apart don't brush" {
+  pass = Performance(routine_of((93, 95), (91, 96))).closest_pass() else panic("they never pass")
+  expect 125 <= pass.gap * 10 / centimeter < 135 and not pass.is_brush()
+}
+
+test "if Galla lands before Teo lets go, they share no instant and never pass" {
+  performance = Performance(routine_of((75, 75), (75, 125)))
+  expect performance.catch_count() == 0
+  expect performance.shared_instants().is_empty() and performance.closest_pass() is none
+}
