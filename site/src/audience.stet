@@ -1,0 +1,28 @@
+// The first mosaic: the whole tent, as the audience sees it.
+import ./motion { arc, flyer_at }
+import ./point { Frame }
+import ./rig { Flyer }
+import ./show
+import ./trail { Trail }
+
+const frame = Frame { left: -1480.0, top: -1130.0, width: 2960.0, height: 1130.0 }
+
+pub view AudienceMosaic() {
+  <figure id="audience" class="mosaic">
+    <figcaption>"As the audience sees it"</figcaption>
+    <svg viewBox={frame.view_box()} role="img" aria-label="The flyers’ two arcs, under the tent">
+      for flyer in Flyer.all {
+        <Trail steps={arc(show.performance, flyer)} data-flyer={flyer.name}/>
+      }
+      for flyer in Flyer.all {
+        at = flyer_at(show.performance, flyer, show.time)
+        <circle
+          class="flyer {flyer.name}"
+          transform="translate({at.x} {at.y})"
+          r="30"
+          fill="white"
+        />
+      }
+    </svg>
+  </figure>
+}

@@ -1,0 +1,30 @@
+// The places here were worked out apart from the page, from a pendulum and then a parabola.
+import test_tabs { css, open_tab }
+import ./reading { is_near, shift, tile_start }
+
+with test_tabs
+
+test "the flyers start on their perches, and cross where the textbook puts them" {
+  tab = open_tab("/")
+  tab.type("Time", "0")
+  expect is_near(shift(tab, "#audience .flyer.galla"), -1268.3, -930.0)
+  expect is_near(shift(tab, "#audience .flyer.teo"), 1325.4, -910.0)
+
+  tab.type("Time", "110")
+  expect tab.texts(css("#clock")) == ["2.20 s"]
+  expect is_near(shift(tab, "#audience .flyer.galla"), 14.6, -606.2)
+  expect is_near(shift(tab, "#audience .flyer.teo"), 65.3, -640.0)
+}
+
+test "each arc is laid where its flyer goes, and is lit as far as the clock" {
+  tab = open_tab("/")
+  tab.type("Time", "110")
+  expect is_near(tile_start(tab, "#audience [data-flyer=galla]", 115), 94.2, -599.3)
+  expect is_near(tile_start(tab, "#audience [data-flyer=teo]", 115), 0.8, -668.6)
+
+  // Galla flies alone from instant 87, and Teo joins her at 99.
+  expect tab.count(css("#audience [data-flyer=galla] .bronze.lit")) == 12
+  expect tab.count(css("#audience [data-flyer=teo] .bronze.lit")) == 0
+  expect tab.count(css("#audience [data-flyer=teo] .gold.lit")) == 12
+  expect tab.count(css("#audience [data-flyer=teo] .gold")) == 21
+}

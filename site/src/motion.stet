@@ -1,0 +1,48 @@
+// Reads a performance for the pictures. A time is in instants, and may fall between two of them.
+import ./performance { Performance }
+import ./point { Point }
+import ./rig { Flyer }
+import ./scene { Scene }
+import ./space { Vector }
+
+pub fn instant_at(performance: Performance, time: F64) -> Int {
+  time.floor().to_int_clamped(0, performance.last_instant())
+}
+
+pub fn flyer_at(performance: Performance, flyer: Flyer, time: F64) -> Point {
+  between_scenes(performance, time, scene => scene.place(flyer))
+}
+
+fn between_scenes(performance: Performance, time: F64, place: fn(Scene) -> Vector) -> Point {
+  from = place(performance.scenes[instant_at(performance, time)])
+  to = place(performance.scenes[instant_at(performance, time + 1.0)])
+  Point.of(from).toward(Point.of(to), time - time.floor())
+}
+
+// Gold is for an instant when both fly, and bronze is for the rest of a flyer's arc.
+pub type Metal = gold | bronze | pewter
+
+// One tile of a trail, which reaches from where someone is at an instant to where they are next.
+pub data Step { key instant: Int, from: Point, to: Point, metal: Metal }
+
+// The path that the audience sees a flyer take.
+pub fn arc(performance: Performance, flyer: Flyer) -> List<Step> {
+  trail(
+    performance,
+    scene => scene.place(flyer),
+    scene => {
+      if scene.both_fly() { :gold } else if scene.is_flying(flyer) { :bronze } else { :pewter }
+    },
+  )
+}
+
+fn trail(
+  performance: Performance,
+  place: fn(Scene) -> Vector,
+  metal: fn(Scene) -> Metal,
+) -> List<Step> {
+  List.filled_by(performance.last_instant(), instant => {
+    (scene, next) = (performance.scenes[instant], performance.scenes[instant + 1])
+    Step { instant, from: Point.of(place(scene)), to: Point.of(place(next)), metal: metal(scene) }
+  })
+}

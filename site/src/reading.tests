@@ -1,0 +1,23 @@
+// Helpers that read the pictures back.
+import test_tabs { BrowserTab, css }
+import ./point { Point }
+
+pub fn number(tab: BrowserTab, selector: Str, name: Str) -> F64 {
+  tab.attribute(css(selector), name)?.to_float() else panic("{selector} has no {name}")
+}
+
+// How far an element's transform moves it.
+pub fn shift(tab: BrowserTab, selector: Str) -> Point {
+  transform = tab.attribute(css(selector), "transform") else panic("{selector} isn't moved")
+  numbers = transform.replace("translate(", "").replace(")", "")
+  [x, y] = numbers.words().list().filter_map(word => word.to_float()) else panic("{transform}")
+  Point(x, y)
+}
+
+// Where a trail's tile for an instant begins.
+pub fn tile_start(tab: BrowserTab, trail: Str, instant: Int) -> Point {
+  tile = "{trail} line:nth-of-type({instant + 1})"
+  Point(number(tab, tile, "x1"), number(tab, tile, "y1"))
+}
+
+pub fn is_near(point: Point, x: F64, y: F64) -> Bool { (point - Point(x, y)).length() < 1.5 }

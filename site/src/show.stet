@@ -1,0 +1,12 @@
+// The one routine and the one clock that all three mosaics are drawn from.
+import ./motion { instant_at }
+import ./performance { Performance }
+import ./rig { Routine, usual_routine }
+
+pub var routine: Routine = usual_routine
+pub var time = 0.0
+
+pub live performance = Performance(@routine)
+pub live instant = instant_at(@performance, @time)
+
+pub fn seek(to: F64) { @time = to.clamp(0.0, F64(@performance.last_instant())) }

@@ -1,0 +1,19 @@
+import ./motion { Step }
+import ./show
+
+// A path in tiles. Those that the clock has reached are lit.
+pub view Trail(steps: [Step], ...g) {
+  <g class="trail" ...>
+    for step in steps {
+      <line
+        class="{step.metal.name} shade-{step.instant * step.instant % 7 % 3}"
+        class.lit={step.instant <= show.instant}
+        x1={step.from.x}
+        y1={step.from.y}
+        x2={step.to.x}
+        y2={step.to.y}
+        pathLength="10"
+      />
+    }
+  </g>
+}
