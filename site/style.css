@@ -32,3 +32,39 @@ h1 { margin: 0; color: var(--gold); font-size: 1.8rem; font-weight: 400; line-he
 
 .mosaic { position: relative; margin: 0 }
 .mosaic svg { display: block; width: 100% }
+
+.controls { grid-area: sliders; display: grid; gap: 0.75rem; align-content: start }
+
+.galla { --costume: #ff9478 }
+.teo { --costume: #7fdbe6 }
+
+/* A slider's thumb is one more tile. */
+input[type="range"] {
+  --thumb: 16px;
+  --track: #3b4058;
+  appearance: none;
+  height: 24px;
+  min-height: 0;
+  margin: 0;
+  padding: 0;
+  background: none;
+  cursor: pointer;
+
+  &::-webkit-slider-runnable-track { height: 4px; background: var(--track) }
+  &::-moz-range-track { height: 4px; background: var(--track) }
+  &::-webkit-slider-thumb {
+    appearance: none;
+    width: var(--thumb);
+    height: var(--thumb);
+    margin-top: -6px;
+    border-radius: 2px;
+    background: var(--costume, var(--gold));
+  }
+  &::-moz-range-thumb {
+    width: var(--thumb);
+    height: var(--thumb);
+    border: 0;
+    border-radius: 2px;
+    background: var(--costume, var(--gold));
+  }
+}

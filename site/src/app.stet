@@ -1,4 +1,6 @@
 import ./audience { AudienceMosaic }
+import ./outcome { Outcome }
+import ./sliders { Sliders }
 import ./transport { Transport }
 
 view Page() {
@@ -9,6 +11,10 @@ view Page() {
         "Galla and Teo have swapped trapezes every night for thirty years. They only ever meet in the air."
       </p>
     </header>
+    <div class="controls">
+      <Sliders/>
+      <Outcome/>
+    </div>
     <div class="wall">
       <AudienceMosaic/>
       <Transport/>

@@ -57,6 +57,7 @@ pub fn Performance.shared_instants(self) -> List<Int> {
 // flyers close by about 25 cm in an instant, so whole instants would step over a touch.
 pub data Pass { instant: Int, tenths: Int, gap: Int }
 
+pub fn Pass.time(self) -> F64 { F64(@instant) + F64(@tenths) / 10.0 }
 pub fn Pass.is_brush(self) -> Bool { @gap <= brushing_distance }
 
 // The moment they pass, which is when their hands are closest while both are in flight.

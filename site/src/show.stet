@@ -7,6 +7,17 @@ pub var routine: Routine = usual_routine
 pub var time = 0.0
 
 pub live performance = Performance(@routine)
+pub live pass = @performance.closest_pass()
 pub live instant = instant_at(@performance, @time)
 
 pub fn seek(to: F64) { @time = to.clamp(0.0, F64(@performance.last_instant())) }
+
+// Changes the routine, and shows the moment they pass, since that's what a change is meant to
+// alter.
+pub fn rehearse(changed: Routine) {
+  @routine = changed
+  @time = match @pass {
+    some(closest) => closest.time()
+    none => F64(max(changed.galla.release, changed.teo.release))
+  }
+}

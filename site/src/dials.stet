@@ -1,0 +1,34 @@
+// The two things that a slider can change about a flyer's part.
+import ./rig { Flyer, Routine, earliest_release, highest_perch, latest_release, lowest_perch }
+
+pub table Dial | verb: Str     | low: Int         | high: Int {
+  height       | "starts from" | lowest_perch     | highest_perch
+  release      | "lets go at"  | earliest_release | latest_release
+}
+
+pub fn Dial.reading(self, routine: Routine, flyer: Flyer) -> Int {
+  match self {
+    :height => routine.of(flyer).height
+    :release => routine.of(flyer).release
+  }
+}
+
+pub fn Dial.turned(self, routine: Routine, flyer: Flyer, to: Int) -> Routine {
+  require @low <= to <= @high
+
+  // One slider never moves another.
+  claim every dial: Dial {
+    every whose: Flyer {
+      dial.reading(result, whose)
+        == if dial == self and whose == flyer { to } else { dial.reading(routine, whose) }
+    }
+  }
+
+  var changed = routine
+  match self {
+    :height => changed.of(flyer).height = to
+    :release => changed.of(flyer).release = to
+  }
+
+  changed
+}
