@@ -7,6 +7,7 @@
   --pale-gold: #ffe08a;
   --deep-gold: #e0a52f;
   --grout: #0d0f1a;
+  --plaque: #0d0f1ad9;
   --ivory: #f1e7d0;
   --font-heading: "Iowan Old Style", "Palatino Linotype", Palatino, Georgia, "Liberation Serif", serif;
   --radius: 3px;
@@ -32,6 +33,17 @@ h1 { margin: 0; color: var(--gold); font-size: 1.8rem; font-weight: 400; line-he
 
 .mosaic { position: relative; margin: 0 }
 .mosaic svg { display: block; width: 100% }
+.mosaic figcaption {
+  position: absolute;
+  inset: 0 auto auto 50%;
+  translate: -50%;
+  padding: 0.1rem 0.8rem 0.2rem;
+  background: var(--grout);
+  font: small-caps 1rem/1.1 var(--font-heading);
+  letter-spacing: 0.08em;
+  white-space: nowrap;
+  pointer-events: none;
+}
 
 .controls { grid-area: sliders; display: grid; gap: 0.75rem; align-content: start }
 

@@ -2,6 +2,7 @@ import ./audience { AudienceMosaic }
 import ./outcome { Outcome }
 import ./sliders { Sliders }
 import ./transport { Transport }
+import ./traveler { TravelingMosaic }
 
 view Page() {
   <main class="dark">
@@ -17,6 +18,7 @@ view Page() {
     </div>
     <div class="wall">
       <AudienceMosaic/>
+      <TravelingMosaic/>
       <Transport/>
     </div>
   </main>

@@ -1,9 +1,10 @@
 // The first mosaic: the whole tent, as the audience sees it.
-import ./motion { arc, flyer_at }
+import ./motion { arc }
 import ./point { Frame }
 import ./rig { Flyer }
 import ./show
 import ./trail { Trail }
+import ./troupe { Troupe }
 
 const frame = Frame { left: -1480.0, top: -1130.0, width: 2960.0, height: 1130.0 }
 
@@ -14,15 +15,7 @@ pub view AudienceMosaic() {
       for flyer in Flyer.all {
         <Trail steps={arc(show.performance, flyer)} data-flyer={flyer.name}/>
       }
-      for flyer in Flyer.all {
-        at = flyer_at(show.performance, flyer, show.time)
-        <circle
-          class="flyer {flyer.name}"
-          transform="translate({at.x} {at.y})"
-          r="30"
-          fill="white"
-        />
-      }
+      <Troupe/>
     </svg>
   </figure>
 }

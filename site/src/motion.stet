@@ -36,6 +36,15 @@ pub fn arc(performance: Performance, flyer: Flyer) -> List<Step> {
   )
 }
 
+// The path that a flyer sees their partner take.
+pub fn drift(performance: Performance, viewer: Flyer) -> List<Step> {
+  trail(
+    performance,
+    scene => scene.sighting(viewer),
+    scene => if scene.both_fly() { :gold } else { :pewter },
+  )
+}
+
 fn trail(
   performance: Performance,
   place: fn(Scene) -> Vector,

@@ -7,8 +7,10 @@ pub var routine: Routine = usual_routine
 pub var time = 0.0
 
 pub live performance = Performance(@routine)
+pub live shared_instants = @performance.shared_instants()
 pub live pass = @performance.closest_pass()
 pub live instant = instant_at(@performance, @time)
+pub live scene = @performance.scenes[@instant]
 
 pub fn seek(to: F64) { @time = to.clamp(0.0, F64(@performance.last_instant())) }
 

@@ -1,7 +1,9 @@
 // How the page writes its measurements.
 import ./dials { Dial }
 import ./performance { Pass }
-import ./space { centimeter, instants_per_second }
+import ./rig { Flyer }
+import ./scene { Scene }
+import ./space { centimeter, instants_per_second, meter }
 
 pub fn seconds(instants: Int) -> Text {
   "{(F64(instants) / F64(instants_per_second)).to_fixed(2)} s"
@@ -15,6 +17,24 @@ pub fn setting(dial: Dial, reading: Int) -> Text {
 pub fn hands(closest: Pass?) -> Text {
   pass = closest else return "never pass"
   if pass.is_brush() { "brush" } else { "{pass.gap.ceil_div(centimeter)} cm apart" }
+}
+
+pub fn what_is_seen(scene: Scene, viewer: Flyer) -> Text {
+  if scene.both_fly() {
+    step = scene.bodies.teo.velocity.minus(scene.bodies.galla.velocity).length()
+    pace = F64(step * instants_per_second) / F64(meter)
+    return "Both are falling. {viewer.partner().title} floats by at a steady {pace.to_fixed(1)} m/s."
+  }
+
+  fallen = Flyer.all.filter(flyer => scene.supports.of(flyer) == :net)
+  if not fallen.is_empty() {
+    return "The net has {fallen.map(flyer => flyer.title).join(" and ")}."
+  }
+
+  match Flyer.all.filter(flyer => scene.holds_a_bar(flyer)) {
+    [holder] => "{holder.title} holds a bar, and the path bends."
+    else => "Both hold a bar, and the path bends."
+  }
 }
 
 expect seconds(87) == "1.74 s"

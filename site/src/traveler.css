@@ -1,0 +1,6 @@
+.string { stroke: var(--pale-gold); stroke-width: 2; opacity: 0.55 }
+
+#sight, button { position: absolute; margin: 0 }
+#sight { inset: auto auto 0.9rem 0.9rem; padding: 0.1rem 0.5rem; background: var(--plaque); font: italic 1rem var(--font-heading) }
+.weightless #sight { color: var(--pale-gold) }
+button { inset: auto 0.9rem 0.9rem auto; background: var(--plaque) }

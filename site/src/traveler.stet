@@ -1,0 +1,44 @@
+// The second mosaic, which travels with one flyer. It draws the same world as the first, moved so
+// that this flyer is always in the middle.
+import ./motion { drift, flyer_at }
+import ./point { Frame, Point }
+import ./rig { Flyer }
+import ./show
+import ./trail { Trail }
+import ./troupe { Troupe }
+import ./words { what_is_seen }
+
+const frame = Frame { left: -1040.0, top: -310.0, width: 2080.0, height: 620.0 }
+
+pub view TravelingMosaic() {
+  var viewer = Flyer.galla
+  live eye = flyer_at(show.performance, @viewer, show.time)
+  live steps = drift(show.performance, @viewer)
+
+  <figure id="traveler" class="mosaic" class.weightless={show.scene.both_fly()}>
+    <svg
+      viewBox={frame.view_box()}
+      role="img"
+      aria-label="The path of {@viewer.partner().title}, as {@viewer.title} sees it"
+    >
+      <TautString viewer={@viewer}/>
+      <Trail steps={@steps}/>
+      <g class="world" transform="translate({-@eye.x} {-@eye.y})"><Troupe/></g>
+    </svg>
+    <figcaption>"As {@viewer.title} sees it"</figcaption>
+    <p id="sight">{what_is_seen(show.scene, @viewer)}</p>
+    <button class="small" on.click={@viewer = @viewer.partner()}>
+      "Travel with {@viewer.partner().title}"
+    </button>
+  </figure>
+}
+
+// A mosaicist's string, pulled through the first gold tile alone, to judge the others by.
+view TautString(viewer: Flyer) {
+  first = show.shared_instants.first() else return
+  start = Point.of(show.performance.scenes[first].sighting(viewer))
+  step = Point.of(show.performance.scenes[first + 1].sighting(viewer)) - start
+  (from, to) = (start - step * 200.0, start + step * 200.0)
+
+  <line class="string" x1={from.x} y1={from.y} x2={to.x} y2={to.y}/>
+}

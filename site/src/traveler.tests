@@ -1,0 +1,61 @@
+// The places and speeds here were worked out apart from the page, from a pendulum and a parabola.
+import test_tabs { BrowserTab, css, open_tab }
+import ./reading { is_near, number, shift, tile_start }
+
+with test_tabs
+
+fn drawn_at(tab: BrowserTab, name: Str) -> Point {
+  shift(tab, "#traveler .world") + shift(tab, "#traveler .flyer.{name}")
+}
+
+// How far the tile for an instant lies from the string.
+fn off_the_string(tab: BrowserTab, instant: Int) -> F64 {
+  from = Point(number(tab, ".string", "x1"), number(tab, ".string", "y1"))
+  along = Point(number(tab, ".string", "x2"), number(tab, ".string", "y2")) - from
+  tile = tile_start(tab, "#traveler .trail", instant) - from
+  (along.x * tile.y - along.y * tile.x).abs() / along.length()
+}
+
+test "whoever it travels with stays in the middle, and the other goes by on the tiles" {
+  tab = open_tab("/")
+  tab.type("Time", "115")
+  expect is_near(drawn_at(tab, "galla"), 0.0, 0.0) and is_near(drawn_at(tab, "teo"), -93.5, -69.4)
+  expect is_near(tile_start(tab, "#traveler .trail", 115), -93.5, -69.4)
+
+  tab.click("Travel with Teo")
+  expect tab.texts(css("#traveler figcaption")) == ["As Teo sees it"]
+  expect is_near(drawn_at(tab, "teo"), 0.0, 0.0) and is_near(drawn_at(tab, "galla"), 93.5, 69.4)
+  expect is_near(tile_start(tab, "#traveler .trail", 115), 93.5, 69.4)
+}
+
+test "the gold tiles are evenly spaced along the string, and the path leaves it at both ends" {
+  tab = open_tab("/")
+  expect tab.count(css("#traveler .gold")) == 21
+  for instant in 99..=119 {
+    step = tile_start(tab, "#traveler .trail", instant + 1)
+      - tile_start(tab, "#traveler .trail", instant)
+    expect step.length().is_near(29.72, 0.02) and off_the_string(tab, instant) < 0.001
+  }
+
+  expect off_the_string(tab, 97) > 0.1 and off_the_string(tab, 85) > 50.0
+  expect off_the_string(tab, 121) > 0.01 and off_the_string(tab, 150) > 50.0
+}
+
+test "the inscription says what is bending the path, or how steady the pace is" {
+  tab = open_tab("/")
+  tab.type("Time", "50")
+  expect tab.texts(css("#sight")) == ["Both hold a bar, and the path bends."]
+  tab.type("Time", "98")
+  expect tab.texts(css("#sight")) == ["Teo holds a bar, and the path bends."]
+  for instant in ["99", "119"] {
+    tab.type("Time", instant)
+    expect tab.texts(css("#sight")) == ["Both are falling. Teo floats by at a steady 14.9 m/s."]
+  }
+
+  tab.type("Teo lets go at", "88")
+  tab.type("Time", "200")
+  expect tab.texts(css("#sight")) == ["The net has Teo."]
+  tab.type("Galla lets go at", "125")
+  tab.type("Time", "230")
+  expect tab.texts(css("#sight")) == ["The net has Galla and Teo."]
+}
