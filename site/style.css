@@ -33,6 +33,7 @@ h1 { margin: 0; color: var(--gold); font-size: 1.8rem; font-weight: 400; line-he
 
 .mosaic { position: relative; margin: 0 }
 .mosaic svg { display: block; width: 100% }
+#border svg { height: 30px }
 .mosaic figcaption {
   position: absolute;
   inset: 0 auto auto 50%;

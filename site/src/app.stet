@@ -1,4 +1,5 @@
 import ./audience { AudienceMosaic }
+import ./border { BorderMosaic }
 import ./outcome { Outcome }
 import ./sliders { Sliders }
 import ./transport { Transport }
@@ -18,6 +19,7 @@ view Page() {
     </div>
     <div class="wall">
       <AudienceMosaic/>
+      <BorderMosaic/>
       <TravelingMosaic/>
       <Transport/>
     </div>

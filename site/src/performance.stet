@@ -32,6 +32,7 @@ pub fn Performance.new(routine: Routine) -> Performance {
 }
 
 pub fn Performance.last_instant(self) -> Int { @scenes.size - 1 }
+pub fn Performance.second_release(self) -> Int { max(@routine.galla.release, @routine.teo.release) }
 
 pub fn Performance.catches(self, flyer: Flyer) -> Bool {
   @scenes[@last_instant()].supports.of(flyer) == :far_bar

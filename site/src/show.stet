@@ -20,6 +20,6 @@ pub fn rehearse(changed: Routine) {
   @routine = changed
   @time = match @pass {
     some(closest) => closest.time()
-    none => F64(max(changed.galla.release, changed.teo.release))
+    none => F64(@performance.second_release())
   }
 }

@@ -6,7 +6,7 @@ pub view Trail(steps: [Step], ...g) {
   <g class="trail" ...>
     for step in steps {
       <line
-        class="{step.metal.name} shade-{step.instant * step.instant % 7 % 3}"
+        class="{step.metal.name} shade-{shade(step.instant)}"
         class.lit={step.instant <= show.instant}
         x1={step.from.x}
         y1={step.from.y}
@@ -17,3 +17,6 @@ pub view Trail(steps: [Step], ...g) {
     }
   </g>
 }
+
+// An instant has the same one of three shades in every picture.
+pub fn shade(instant: Int) -> Int { instant * instant % 11 % 3 }
