@@ -1,7 +1,8 @@
 // The first mosaic: the whole tent, as the audience sees it.
-import ./motion { arc }
-import ./point { Frame }
-import ./rig { Flyer }
+import ./motion { arc, nearest_on }
+import ./point { Frame, Point }
+import ./rig { Flyer, pair }
+import ./scrubber { Scrubber }
 import ./show
 import ./trail { Trail }
 import ./troupe { Troupe }
@@ -9,13 +10,27 @@ import ./troupe { Troupe }
 const frame = Frame { left: -1480.0, top: -1130.0, width: 2960.0, height: 1130.0 }
 
 pub view AudienceMosaic() {
+  var dragged = Flyer.galla
+  live arcs = pair(flyer => arc(show.performance, flyer))
+
+  // The arcs cross, so a drag keeps to the one that it began on.
+  fn grab(point: Point) {
+    costs = pair(flyer => nearest_on(@arcs.of(flyer), point, show.time).cost)
+    @dragged = if costs.galla <= costs.teo { :galla } else { :teo }
+  }
+
   <figure id="audience" class="mosaic">
     <figcaption>"As the audience sees it"</figcaption>
-    <svg viewBox={frame.view_box()} role="img" aria-label="The flyers’ two arcs, under the tent">
+    <Scrubber
+      frame={frame}
+      label="The flyers’ two arcs, under the tent"
+      on.grab={grab(value)}
+      on.pull={show.seek(nearest_on(@arcs.of(@dragged), value, show.time).time)}
+    >
       for flyer in Flyer.all {
-        <Trail steps={arc(show.performance, flyer)} data-flyer={flyer.name}/>
+        <Trail steps={@arcs.of(flyer)} data-flyer={flyer.name}/>
       }
       <Troupe/>
-    </svg>
+    </Scrubber>
   </figure>
 }

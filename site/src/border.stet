@@ -1,5 +1,6 @@
 // The third mosaic, which has one tile for each instant that both are in flight.
 import ./point { Frame }
+import ./scrubber { Scrubber }
 import ./show
 import ./timeline { Timeline, border_width, tile_width }
 import ./trail { shade }
@@ -15,11 +16,10 @@ pub view BorderMosaic() {
     <figcaption>
       "In the air together: "<b>{@count.with_noun("tile", "tiles")}</b>", {seconds(@count)}"
     </figcaption>
-    <svg
-      viewBox={frame.view_box()}
-      preserveAspectRatio="none"
-      role="img"
-      aria-label="One tile for each instant that both are in flight"
+    <Scrubber
+      frame={frame}
+      label="One tile for each instant that both are in flight"
+      on.pull={show.seek(@timeline.time_at(value.x))}
     >
       <rect class="bed" x="-5" y="-11" width={border_width + 10.0} height="22"/>
       for instant in show.shared_instants {
@@ -37,6 +37,6 @@ pub view BorderMosaic() {
         d="M-5-15h10L0-8V8l5 7H-5L0 8V-8z"
         transform="translate({@timeline.x_at(show.time)} 0)"
       />
-    </svg>
+    </Scrubber>
   </figure>
 }

@@ -55,3 +55,24 @@ fn trail(
     Step { instant, from: Point.of(place(scene)), to: Point.of(place(next)), metal: metal(scene) }
   })
 }
+
+// A trail can pass the same spot twice, so each instant that the clock would have to jump counts
+// as this many centimeters.
+const cost_of_an_instant = 0.5
+
+pub data Nearest { time: F64, cost: F64 }
+
+// The time that someone means, when they point near a trail.
+pub fn nearest_on(steps: [Step], point: Point, now: F64) -> Nearest {
+  var best = Nearest { time: now, cost: F64.infinity() }
+  for step in steps {
+    along = step.to - step.from
+    share = ((point - step.from).dot(along) / max(along.dot(along), 0.001)).clamp(0.0, 1.0)
+    time = F64(step.instant) + share
+    distance = (point - step.from.toward(step.to, share)).length()
+    cost = distance + (time - now).abs() * cost_of_an_instant
+    if cost < best.cost { best = Nearest { time, cost } }
+  }
+
+  best
+}

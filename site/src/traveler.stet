@@ -1,8 +1,9 @@
 // The second mosaic, which travels with one flyer. It draws the same world as the first, moved so
 // that this flyer is always in the middle.
-import ./motion { drift, flyer_at }
+import ./motion { drift, flyer_at, nearest_on }
 import ./point { Frame, Point }
 import ./rig { Flyer }
+import ./scrubber { Scrubber }
 import ./show
 import ./trail { Trail }
 import ./troupe { Troupe }
@@ -16,15 +17,15 @@ pub view TravelingMosaic() {
   live steps = drift(show.performance, @viewer)
 
   <figure id="traveler" class="mosaic" class.weightless={show.scene.both_fly()}>
-    <svg
-      viewBox={frame.view_box()}
-      role="img"
-      aria-label="The path of {@viewer.partner().title}, as {@viewer.title} sees it"
+    <Scrubber
+      frame={frame}
+      label="The path of {@viewer.partner().title}, as {@viewer.title} sees it"
+      on.pull={show.seek(nearest_on(@steps, value, show.time).time)}
     >
       <TautString viewer={@viewer}/>
       <Trail steps={@steps}/>
       <g class="world" transform="translate({-@eye.x} {-@eye.y})"><Troupe/></g>
-    </svg>
+    </Scrubber>
     <figcaption>"As {@viewer.title} sees it"</figcaption>
     <p id="sight">{what_is_seen(show.scene, @viewer)}</p>
     <button class="small" on.click={@viewer = @viewer.partner()}>

@@ -1,0 +1,77 @@
+// The places here were worked out apart from the page, from a pendulum and then a parabola.
+import test_tabs { BrowserTab, css, open_tab }
+import ./reading { is_near, shift }
+
+with test_tabs
+
+fn mosaic(name: Str) -> Text { css("#{name} .scrubber") }
+
+fn press(tab: BrowserTab, name: Str, x: F64, y: F64) {
+  tab.point_at(mosaic(name), x, y)
+  tab.pointer_down()
+}
+
+// A pointer is only good to a pixel, which is about 4 cm.
+fn shows_the_middle_of_instant_110(tab: BrowserTab) -> Bool {
+  teo_from_galla = shift(tab, "#traveler .world") + shift(tab, "#traveler .flyer.teo")
+  tab.value("Time") == "110"
+    and (shift(tab, "#audience .flyer.galla") - Point(22.6, -606.0)).length() < 5.0
+    and (teo_from_galla - Point(36.4, -37.4)).length() < 8.0
+    and is_near(shift(tab, "#border .cursor"), 490.0, 0.0)
+}
+
+test "dragging Galla along her arc moves all three pictures" {
+  tab = open_tab("/")
+  press(tab, "audience", -1020.0, -545.0)
+  tab.point_at(mosaic("audience"), 22.6, -606.0)
+  expect shows_the_middle_of_instant_110(tab)
+}
+
+test "dragging Teo along the straight line moves all three pictures" {
+  tab = open_tab("/")
+  press(tab, "traveler", 744.0, 87.0)
+  tab.point_at(mosaic("traveler"), 36.4, -37.4)
+  expect shows_the_middle_of_instant_110(tab)
+}
+
+test "dragging along the border moves all three pictures, and stops at its ends" {
+  tab = open_tab("/")
+  press(tab, "border", 100.0, 0.0)
+  tab.point_at(mosaic("border"), 490.0, 0.0)
+  expect shows_the_middle_of_instant_110(tab)
+  tab.point_at(mosaic("border"), -10.0, 0.0)
+  expect tab.value("Time") == "0"
+  tab.point_at(mosaic("border"), 965.0, 0.0)
+  expect tab.value("Time") == "203"
+}
+
+test "a drag stays with the flyer that it began on, even over the other's arc" {
+  tab = open_tab("/")
+  press(tab, "audience", 1084.0, -518.0)
+
+  // Galla is here at instant 100. Teo doesn't come by until after 125.
+  tab.point_at(mosaic("audience"), -145.0, -591.0)
+  expect (tab.value("Time").to_int() else 0) > 120
+}
+
+test "time stays put once the button is let go" {
+  tab = open_tab("/")
+  press(tab, "border", 490.0, 0.0)
+  tab.pointer_up()
+  tab.point_at(mosaic("border"), 100.0, 0.0)
+  expect tab.value("Time") == "110"
+}
+
+test "a second finger is ignored, and an interrupted touch puts time back" {
+  tab = open_tab("/")
+  tab.type("Time", "30")
+  tab.finger_down(mosaic("border"), 490.0, 0.0)
+  tab.finger_down(mosaic("border"), 800.0, 0.0, finger: 2)
+  expect tab.value("Time") == "110"
+  tab.cancel_touch()
+  expect tab.value("Time") == "30"
+
+  tab.finger_down(mosaic("border"), 100.0, 0.0)
+  tab.finger_move(mosaic("border"), 490.0, 0.0)
+  expect tab.value("Time") == "110"
+}
