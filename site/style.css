@@ -5,7 +5,6 @@
 :root {
   --gold: #f2c14e;
   --pale-gold: #ffe08a;
-  --deep-gold: #e0a52f;
   --grout: #0d0f1a;
   --plaque: #0d0f1ad9;
   --ivory: #f1e7d0;
@@ -36,6 +35,7 @@ h1 { margin: 0; color: var(--gold); font-size: 1.8rem; font-weight: 400; line-he
 #border svg { height: 30px }
 .mosaic figcaption {
   position: absolute;
+  z-index: 1;
   inset: 0 auto auto 50%;
   translate: -50%;
   padding: 0.1rem 0.8rem 0.2rem;
@@ -47,6 +47,11 @@ h1 { margin: 0; color: var(--gold); font-size: 1.8rem; font-weight: 400; line-he
 }
 
 .controls { grid-area: sliders; display: grid; gap: 0.75rem; align-content: start }
+
+/* A gold tile has one of three shades, and brightens when the clock reaches it. */
+.shade-0 { --leaf: #c0902a; &.lit { --leaf: #ffcf4d } }
+.shade-1 { --leaf: #cda23e; &.lit { --leaf: #ffe796 } }
+.shade-2 { --leaf: #b5821f; &.lit { --leaf: #f7bb35 } }
 
 .galla { --costume: #ff9478 }
 .teo { --costume: #7fdbe6 }
@@ -63,10 +68,10 @@ input[type="range"] {
   background: none;
   cursor: pointer;
 
-  &::-webkit-slider-runnable-track { height: 4px; background: var(--track) }
-  &::-moz-range-track { height: 4px; background: var(--track) }
+  &::-webkit-slider-runnable-track { all: unset; height: 4px; background: var(--track) }
+  &::-moz-range-track { all: unset; height: 4px; background: var(--track) }
   &::-webkit-slider-thumb {
-    appearance: none;
+    all: unset;
     width: var(--thumb);
     height: var(--thumb);
     margin-top: -6px;
@@ -74,9 +79,9 @@ input[type="range"] {
     background: var(--costume, var(--gold));
   }
   &::-moz-range-thumb {
+    all: unset;
     width: var(--thumb);
     height: var(--thumb);
-    border: 0;
     border-radius: 2px;
     background: var(--costume, var(--gold));
   }

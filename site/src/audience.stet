@@ -1,9 +1,11 @@
 // The first mosaic: the whole tent, as the audience sees it.
+import ./backdrops { tent }
 import ./motion { arc, nearest_on }
 import ./point { Frame, Point }
 import ./rig { Flyer, pair }
 import ./scrubber { Scrubber }
 import ./show
+import ./tilework { Backdrop }
 import ./trail { Trail }
 import ./troupe { Troupe }
 
@@ -21,6 +23,7 @@ pub view AudienceMosaic() {
 
   <figure id="audience" class="mosaic">
     <figcaption>"As the audience sees it"</figcaption>
+    <Backdrop frame={frame} layers={tent(frame)}/>
     <Scrubber
       frame={frame}
       label="The flyers’ two arcs, under the tent"

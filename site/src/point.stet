@@ -10,14 +10,36 @@ pub fn Point.of(place: Vector) -> Point {
   Point(F64(place.x) / F64(centimeter), F64(-place.y) / F64(centimeter))
 }
 
+// Angles are in degrees, counterclockwise from the right as they appear on the screen.
+pub fn Point.polar(length: F64, angle: F64) -> Point {
+  Point(length * angle.to_radians().cos(), -length * angle.to_radians().sin())
+}
+
+pub fn Point.angle(self) -> F64 { (-@y).atan2(@x).to_degrees() }
 pub fn Point.length(self) -> F64 { @x.hypot(@y) }
 pub fn Point.dot(self, other: Point) -> F64 { @x * other.x + @y * other.y }
 pub fn Point.toward(self, other: Point, share: F64) -> Point { self + (other - self) * share }
+
+// As it's written in an SVG path.
+pub fn Point.rounded(self) -> Text { "{@x.round_to(1)},{@y.round_to(1)}" }
 
 // The part of the world that a mosaic shows.
 pub data Frame { left: F64, top: F64, width: F64, height: F64 }
 
 pub fn Frame.view_box(self) -> Text { "{@left} {@top} {@width} {@height}" }
+
+pub fn Frame.has(self, point: Point) -> Bool {
+  @left <= point.x <= @left + @width and @top <= point.y <= @top + @height
+}
+
+pub fn Frame.grown(self, margin: F64) -> Frame {
+  Frame {
+    left: @left - margin,
+    top: @top - margin,
+    width: @width + 2.0 * margin,
+    height: @height + 2.0 * margin,
+  }
+}
 
 // The point that's these shares of the way across and down.
 pub fn Frame.point_at(self, across: F64, down: F64) -> Point {

@@ -1,15 +1,17 @@
 // The second mosaic, which travels with one flyer. It draws the same world as the first, moved so
 // that this flyer is always in the middle.
+import ./backdrops { pool }
 import ./motion { drift, flyer_at, nearest_on }
 import ./point { Frame, Point }
 import ./rig { Flyer }
 import ./scrubber { Scrubber }
 import ./show
+import ./tilework { Backdrop }
 import ./trail { Trail }
 import ./troupe { Troupe }
 import ./words { what_is_seen }
 
-const frame = Frame { left: -1040.0, top: -310.0, width: 2080.0, height: 620.0 }
+const frame = Frame { left: -1040.0, top: -335.0, width: 2080.0, height: 670.0 }
 
 pub view TravelingMosaic() {
   var viewer = Flyer.galla
@@ -17,6 +19,7 @@ pub view TravelingMosaic() {
   live steps = drift(show.performance, @viewer)
 
   <figure id="traveler" class="mosaic" class.weightless={show.scene.both_fly()}>
+    <Backdrop frame={frame} layers={pool(frame)}/>
     <Scrubber
       frame={frame}
       label="The path of {@viewer.partner().title}, as {@viewer.title} sees it"
