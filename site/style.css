@@ -9,6 +9,7 @@
   --plaque: #0d0f1ad9;
   --ivory: #f1e7d0;
   --font-heading: "Iowan Old Style", "Palatino Linotype", Palatino, Georgia, "Liberation Serif", serif;
+  --thumb: 16px;
   --radius: 3px;
 }
 
@@ -58,31 +59,13 @@ h1 { margin: 0; color: var(--gold); font-size: 1.8rem; font-weight: 400; line-he
 
 /* A slider's thumb is one more tile. */
 input[type="range"] {
-  --thumb: 16px;
-  --track: #3b4058;
-  appearance: none;
+  --primary: var(--costume, var(--gold));
+  --primary-text: var(--primary);
   height: 24px;
   min-height: 0;
   margin: 0;
   padding: 0;
-  background: none;
-  cursor: pointer;
 
-  &::-webkit-slider-runnable-track { all: unset; height: 4px; background: var(--track) }
-  &::-moz-range-track { all: unset; height: 4px; background: var(--track) }
-  &::-webkit-slider-thumb {
-    all: unset;
-    width: var(--thumb);
-    height: var(--thumb);
-    margin-top: -6px;
-    border-radius: 2px;
-    background: var(--costume, var(--gold));
-  }
-  &::-moz-range-thumb {
-    all: unset;
-    width: var(--thumb);
-    height: var(--thumb);
-    border-radius: 2px;
-    background: var(--costume, var(--gold));
-  }
+  &::-webkit-slider-thumb { width: var(--thumb); height: var(--thumb); border-radius: 2px; background: var(--primary) }
+  &::-moz-range-thumb { box-sizing: border-box; width: var(--thumb); height: var(--thumb); border-radius: 2px; background: var(--primary) }
 }
