@@ -1,6 +1,6 @@
 // The places here were worked out apart from the page, from a pendulum and then a parabola.
 import test_tabs { css, open_tab }
-import ./reading { is_near, shift, tile_start }
+import ./reading { is_near, number, shift, tile_start }
 
 with test_tabs
 
@@ -27,4 +27,12 @@ test "each arc is laid where its flyer goes, and is lit as far as the clock" {
   expect tab.count(css("#audience [data-flyer=teo] .bronze.lit")) == 0
   expect tab.count(css("#audience [data-flyer=teo] .gold.lit")) == 12
   expect tab.count(css("#audience [data-flyer=teo] .gold")) == 21
+}
+
+// Galla starts 6.08 m left of her pivot and 1.2 m below it, and the bar is 5.3 / 6.2 of the way.
+test "a bar hangs between its pivot and its flyer" {
+  tab = open_tab("/")
+  tab.type("Time", "0")
+  bar = "#audience .trapeze.galla circle"
+  expect is_near(Point(number(tab, bar, "cx"), number(tab, bar, "cy")), -1180.0, -947.4)
 }

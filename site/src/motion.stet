@@ -13,6 +13,10 @@ pub fn flyer_at(performance: Performance, flyer: Flyer, time: F64) -> Point {
   between_scenes(performance, time, scene => scene.place(flyer))
 }
 
+pub fn bar_at(performance: Performance, owner: Flyer, time: F64) -> Point {
+  between_scenes(performance, time, scene => scene.bars.of(owner).at)
+}
+
 fn between_scenes(performance: Performance, time: F64, place: fn(Scene) -> Vector) -> Point {
   from = place(performance.scenes[instant_at(performance, time)])
   to = place(performance.scenes[instant_at(performance, time + 1.0)])

@@ -17,6 +17,7 @@ pub fn Point.polar(length: F64, angle: F64) -> Point {
 
 pub fn Point.angle(self) -> F64 { (-@y).atan2(@x).to_degrees() }
 pub fn Point.length(self) -> F64 { @x.hypot(@y) }
+pub fn Point.turned(self, angle: F64) -> Point { Point.polar(@length(), @angle() + angle) }
 pub fn Point.dot(self, other: Point) -> F64 { @x * other.x + @y * other.y }
 pub fn Point.toward(self, other: Point, share: F64) -> Point { self + (other - self) * share }
 

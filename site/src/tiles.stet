@@ -17,6 +17,11 @@ pub table Stone | hue: Int | saturation: Int | lightness: Int {
   umber         | 22       | 40              | 24
   clay          | 24       | 42              | 52
   marble        | 42       | 30              | 72
+  ivory         | 42       | 60              | 88
+  silver        | 220      | 14              | 80
+  skin          | 24       | 72              | 72
+  coral         | 7        | 88              | 60
+  turquoise     | 186      | 68              | 56
 }
 
 // A tile runs from one point to another, and is this wide across.

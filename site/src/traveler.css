@@ -4,3 +4,6 @@
 #sight { inset: auto auto 0.9rem 0.9rem; padding: 0.1rem 0.5rem; background: var(--plaque); font: italic 1rem var(--font-heading) }
 .weightless #sight { color: var(--pale-gold) }
 button { inset: auto 0.9rem 0.9rem auto; background: var(--plaque) }
+
+/* While both fall, the tent fades, and there is only the other. */
+.weightless { --rigging: 0.3 }

@@ -1,0 +1,3 @@
+.trapeze { opacity: var(--rigging, 1); transition: opacity 0.3s }
+.trapeze line { stroke: var(--ivory); stroke-width: 5; stroke-dasharray: 17 2 }
+.trapeze circle { fill: var(--costume); stroke: var(--grout); stroke-width: 3 }
