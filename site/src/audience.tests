@@ -1,5 +1,5 @@
 // The places here were worked out apart from the page, from a pendulum and then a parabola.
-import test_tabs { css, open_tab }
+import test_tabs { BrowserTab, css, open_tab }
 import ./reading { is_near, number, shift, tile_start }
 
 with test_tabs
@@ -35,4 +35,21 @@ test "a bar hangs between its pivot and its flyer" {
   tab.type("Time", "0")
   bar = "#audience .trapeze.galla circle"
   expect is_near(Point(number(tab, bar, "cx"), number(tab, bar, "cy")), -1180.0, -947.4)
+}
+
+test "the net is level until someone lands, and then dips under them" {
+  tab = open_tab("/")
+  tab.type("Teo lets go at", "88")
+  expect lowest_knot(tab).y == -184.0
+
+  tab.type("Time", "158")
+  (teo, knot) = (shift(tab, "#audience .flyer.teo"), lowest_knot(tab))
+  expect teo.y > -150.0 and (knot.x - teo.x).abs() < 24.0 and 14.0 < knot.y - teo.y < 17.0
+}
+
+fn lowest_knot(tab: BrowserTab) -> Point {
+  points = tab.attribute(css("#audience .net polyline:first-child"), "points") else ""
+  numbers = points.replace(",", " ").words().list().filter_map(word => word.to_float())
+  numbers.chunks(2).map(xy => Point(xy[0], xy[1])).max_by(knot => knot.y)
+    else panic("there's no net")
 }

@@ -1,3 +1,6 @@
-.trapeze { opacity: var(--rigging, 1); transition: opacity 0.3s }
+.rigging { opacity: var(--rigging, 1); transition: opacity 0.3s }
 .trapeze line { stroke: var(--ivory); stroke-width: 5; stroke-dasharray: 17 2 }
 .trapeze circle { fill: var(--costume); stroke: var(--grout); stroke-width: 3 }
+
+.net polyline { fill: none; stroke: #b9b29f; stroke-width: 3 }
+.net polyline:first-child { stroke: var(--ivory); stroke-width: 8; stroke-dasharray: 17 2 }

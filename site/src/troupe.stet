@@ -1,13 +1,18 @@
+import ./backdrops { column_x }
 import ./figure { figure }
 import ./motion { bar_at, flyer_at }
+import ./netting { cords }
 import ./point { Point }
 import ./pose { pose_at }
 import ./rig { Flyer }
 import ./show
+import ./tiles { course }
 import ./tilework { Tilework }
 
 // Everything that moves, where the clock has it.
 pub view Troupe() {
+  <Net/>
+  for flyer in Flyer.all { <Perch flyer={flyer}/> }
   for flyer in Flyer.all { <Figure flyer={flyer}/> }
   for flyer in Flyer.all { <Trapeze owner={flyer}/> }
 }
@@ -30,8 +35,27 @@ view Trapeze(owner: Flyer) {
 
   pivot = Point.of(owner.pivot())
 
-  <g class="trapeze {owner.name}">
+  <g class="rigging trapeze {owner.name}">
     <line x1={pivot.x} y1={pivot.y} x2={@bar.x} y2={@bar.y}/>
     <circle cx={@bar.x} cy={@bar.y} r="11"/>
+  </g>
+}
+
+view Perch(flyer: Flyer) {
+  seat = Point.of(flyer.start(show.routine.of(flyer).height)) + Point(0.0, 28.0)
+  wall = Point((column_x - 48.0).copysign(seat.x), seat.y)
+  plank = course(wall, seat + Point(F64(flyer.facing) * 10.0, 0.0), 20.0, _ => :ochre)
+  strut = course(wall + Point(0.0, 90.0), wall.toward(seat, 0.7), 14.0, _ => :ochre)
+
+  <g class="rigging"><Tilework tiles={strut + plank} joint={2.2}/></g>
+}
+
+view Net() {
+  live flyers = Flyer.all.map(flyer => flyer_at(show.performance, flyer, show.time))
+
+  <g class="rigging net">
+    for i, cord in cords(@flyers) key i {
+      <polyline points={cord.map(knot => knot.rounded()).join(" ")}/>
+    }
   </g>
 }
