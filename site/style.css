@@ -59,13 +59,11 @@ h1 { margin: 0; color: var(--gold); font-size: 1.8rem; font-weight: 400; line-he
 
 /* A slider's thumb is one more tile. */
 input[type="range"] {
-  --primary: var(--costume, var(--gold));
-  --primary-text: var(--primary);
   height: 24px;
   min-height: 0;
   margin: 0;
   padding: 0;
 
-  &::-webkit-slider-thumb { width: var(--thumb); height: var(--thumb); border-radius: 2px; background: var(--primary) }
-  &::-moz-range-thumb { box-sizing: border-box; width: var(--thumb); height: var(--thumb); border-radius: 2px; background: var(--primary) }
+  &::-webkit-slider-thumb { width: var(--thumb); height: var(--thumb); border-radius: 2px }
+  &::-moz-range-thumb { box-sizing: border-box; width: var(--thumb); height: var(--thumb); border-radius: 2px }
 }

@@ -18,8 +18,8 @@ pub fn figure(flyer: Flyer, pose: Pose) -> List<Layer> {
     arm(shoulder, pose.far_hand) + leg(pose.thighs + 4.0, pose.shins + 24.0, tights),
     leg(pose.thighs, pose.shins, tights),
     torso(flyer, pose, costume),
-    head(flyer, pose.chest),
     arm(shoulder, pose.near_hand),
+    head(flyer, pose.chest),
   ]
 }
 

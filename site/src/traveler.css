@@ -7,3 +7,6 @@ button { inset: auto 0.9rem 0.9rem auto; background: var(--plaque) }
 
 /* While both fall, the tent fades, and there is only the other. */
 .weightless { --rigging: 0.3 }
+
+.out-of-sight { fill: var(--costume); font: 38px var(--font-heading); text-anchor: middle }
+.out-of-sight text { dominant-baseline: central }

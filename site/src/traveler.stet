@@ -28,6 +28,7 @@ pub view TravelingMosaic() {
       <TautString viewer={@viewer}/>
       <Trail steps={@steps}/>
       <g class="world" transform="translate({-@eye.x} {-@eye.y})"><Troupe/></g>
+      <OutOfSight partner={@viewer.partner()} eye={@eye}/>
     </Scrubber>
     <figcaption>"As {@viewer.title} sees it"</figcaption>
     <p id="sight">{what_is_seen(show.scene, @viewer)}</p>
@@ -45,4 +46,19 @@ view TautString(viewer: Flyer) {
   (from, to) = (start - step * 200.0, start + step * 200.0)
 
   <line class="string" x1={from.x} y1={from.y} x2={to.x} y2={to.y}/>
+}
+
+// An arrow at the edge, which points to a partner who is beyond it.
+view OutOfSight(partner: Flyer, eye: Point) {
+  seen = flyer_at(show.performance, partner, show.time) - eye
+
+  if frame.grown(40.0).has(seen) { return }
+
+  // It stays above the inscription.
+  at = seen * (1.0 / max(seen.x.abs() / 930.0, seen.y.abs() / 170.0))
+
+  <g class="out-of-sight {partner.name}" transform="translate({at.x} {at.y})">
+    <path d="M58-16l26 16l-26 16z" transform="rotate({-seen.angle()})"/>
+    <text>"{(seen.length() / 100.0).to_fixed(0)} m"</text>
+  </g>
 }

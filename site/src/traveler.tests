@@ -59,3 +59,24 @@ test "the inscription says what is bending the path, or how steady the pace is" 
   tab.type("Time", "230")
   expect tab.texts(css("#sight")) == ["The net has Galla and Teo."]
 }
+
+test "an arrow points to a partner who is out of the picture" {
+  tab = open_tab("/")
+  tab.type("Time", "50")
+  expect tab.texts(css(".out-of-sight text")) == ["21 m"] and shift(tab, ".out-of-sight").x > 900.0
+  tab.click("Travel with Teo")
+  expect shift(tab, ".out-of-sight").x < -900.0
+  tab.type("Time", "100")
+  expect tab.count(css(".out-of-sight")) == 0
+}
+
+test "there's a spark in both pictures only once hands have brushed" {
+  tab = open_tab("/")
+  tab.type("Time", "107")
+  expect tab.count(css(".spark")) == 0
+  tab.type("Galla lets go at", "99")
+  tab.type("Teo lets go at", "103")
+  expect tab.count(css(".spark")) == 2
+  tab.type("Time", "109")
+  expect tab.count(css(".spark")) == 0
+}

@@ -4,3 +4,5 @@
 
 .net polyline { fill: none; stroke: #b9b29f; stroke-width: 3 }
 .net polyline:first-child { stroke: var(--ivory); stroke-width: 8; stroke-dasharray: 17 2 }
+
+.spark { fill: none; stroke: #fff6d6; stroke-width: 80; stroke-dasharray: 0.7 3.3 }

@@ -9,10 +9,14 @@ import ./show
 import ./tiles { course }
 import ./tilework { Tilework }
 
+// In instants.
+const spark_lifetime = 14.0
+
 // Everything that moves, where the clock has it.
 pub view Troupe() {
   <Net/>
   for flyer in Flyer.all { <Perch flyer={flyer}/> }
+  <Spark/>
   for flyer in Flyer.all { <Figure flyer={flyer}/> }
   for flyer in Flyer.all { <Trapeze owner={flyer}/> }
 }
@@ -28,6 +32,25 @@ view Figure(flyer: Flyer) {
       for i, layer in @layers key i { <Tilework tiles={layer} joint={1.1}/> }
     </g>
   </g>
+}
+
+// Rays that spread from their hands when they brush.
+view Spark() {
+  pass = show.pass else return
+  age = (show.time - pass.time()) / spark_lifetime
+
+  if not pass.is_brush() or not 0.0 <= age < 1.0 { return }
+
+  hand = flyer_at(show.performance, :galla, show.time) + Point.of(Flyer.galla.outstretched_hand())
+
+  <circle
+    class="spark"
+    cx={hand.x}
+    cy={hand.y}
+    r={75.0 + 160.0 * age}
+    opacity={1.0 - age}
+    pathLength="64"
+  />
 }
 
 view Trapeze(owner: Flyer) {
