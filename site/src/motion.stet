@@ -23,6 +23,19 @@ fn between_scenes(performance: Performance, time: F64, place: fn(Scene) -> Vecto
   Point.of(from).toward(Point.of(to), time - time.floor())
 }
 
+// If they're never in the air together, it's the moment when the second lets go.
+pub fn moment_they_pass(performance: Performance) -> F64 {
+  performance.closest_pass()?.time() else F64(performance.second_release())
+}
+
+// How fast the clock runs in slow motion. It does all of its slowing down and speeding up outside
+// the shared flight, so that a steady pace still looks steady.
+pub fn slow_motion_rate(shared_instants: [Int], time: F64) -> F64 {
+  first = shared_instants.first() else return 1.0
+  outside = max(F64(first) - time, time - F64(first + shared_instants.size))
+  0.2 + 0.8 * (outside / 25.0).clamp(0.0, 1.0)
+}
+
 // Gold is for an instant when both fly, and bronze is for the rest of a flyer's arc.
 pub type Metal = gold | bronze | pewter
 

@@ -1,25 +1,59 @@
 // The one routine and the one clock that all three mosaics are drawn from.
-import ./motion { instant_at }
+import ./motion { instant_at, moment_they_pass, slow_motion_rate }
 import ./performance { Performance }
 import ./rig { Routine, usual_routine }
+import ./space { instants_per_second }
 
 pub var routine: Routine = usual_routine
-pub var time = 0.0
+pub var time = moment_they_pass(Performance(usual_routine))
+pub var is_playing = false
+pub var is_slow_in_the_air = true
 
 pub live performance = Performance(@routine)
 pub live shared_instants = @performance.shared_instants()
 pub live pass = @performance.closest_pass()
 pub live instant = instant_at(@performance, @time)
 pub live scene = @performance.scenes[@instant]
+live end = F64(@performance.last_instant())
 
-pub fn seek(to: F64) { @time = to.clamp(0.0, F64(@performance.last_instant())) }
+pub fn pause() { @is_playing = false }
 
-// Changes the routine, and shows the moment they pass, since that's what a change is meant to
-// alter.
+pub fn play() {
+  if @time >= @end { @time = 0.0 }
+  @is_playing = true
+}
+
+pub fn play_from_the_top() {
+  @time = 0.0
+  play()
+}
+
+pub fn seek(to: F64) {
+  pause()
+  @time = to.clamp(0.0, @end)
+}
+
+pub fn set_slow_motion(is_on: Bool) { @is_slow_in_the_air = is_on }
+
+// Changes the routine, and shows the moment they pass, which is what the change is for.
 pub fn rehearse(changed: Routine) {
   @routine = changed
-  @time = match @pass {
-    some(closest) => closest.time()
-    none => F64(@performance.second_release())
+  seek(moment_they_pass(@performance))
+}
+
+task run_the_clock {
+  run while @is_playing
+
+  var last_frame = await Window.next_frame()
+  while @time < @end {
+    now = await Window.next_frame()
+
+    // A hidden tab gets no frames, and shouldn't skip ahead when it comes back.
+    seconds = min(now - last_frame, 100.0) / 1000.0
+    last_frame = now
+    rate = if @is_slow_in_the_air { slow_motion_rate(@shared_instants, @time) } else { 1.0 }
+    @time = min(@time + seconds * F64(instants_per_second) * rate, @end)
   }
+
+  pause()
 }

@@ -1,2 +1,3 @@
 .transport { display: flex; flex-wrap: wrap; align-items: center; gap: 0.5rem 0.75rem }
 input[type="range"] { flex: 1 1 8rem; width: auto }
+#play { min-width: 5.75rem }

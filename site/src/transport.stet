@@ -1,8 +1,19 @@
+import icons { Icon }
 import ./show
 import ./words { seconds }
 
 pub view Transport() {
   <div class="transport">
+    <button id="play" on.click={if show.is_playing { show.pause() } else { show.play() }}>
+      if show.is_playing {
+        <Icon name={icons.pause}/>"Pause"
+      } else {
+        <Icon name={icons.play}/>"Play"
+      }
+    </button>
+    <button on.click={show.play_from_the_top()}>
+      <Icon name={icons.rotate_ccw}/>"From the top"
+    </button>
     <input
       type="range"
       aria-label="Time"
@@ -13,5 +24,14 @@ pub view Transport() {
       on.input={show.seek(F64(value))}
     />
     <span id="clock" class="number">{seconds(show.instant)}</span>
+    <label>
+      <input
+        type="checkbox"
+        role="switch"
+        checked={show.is_slow_in_the_air}
+        on.change={show.set_slow_motion(checked)}
+      />
+      "Slow in the air"
+    </label>
   </div>
 }

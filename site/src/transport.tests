@@ -1,0 +1,57 @@
+import test_tabs { BrowserTab, open_tab, wait }
+import ./reading { shift }
+
+with test_tabs
+
+fn instant(tab: BrowserTab) -> Int { tab.value("Time").to_int() else panic("there's no time") }
+
+test "the page waits at the moment they pass" {
+  tab = open_tab("/")
+  wait(2s)
+  expect instant(tab) == 105 and tab.is_visible("Play")
+}
+
+test "it plays in real time, stops at the end, and then plays again from the top" {
+  tab = open_tab("/")
+  tab.set_frame_rate(25)
+  tab.click("Slow in the air")
+  tab.double_click("From the top")
+  wait(2400ms)
+  expect 116 <= instant(tab) <= 120
+  wait(2s)
+  expect instant(tab) == 203
+
+  tab.click("Play")
+  wait(400ms)
+  expect 16 <= instant(tab) <= 20
+}
+
+test "slow motion keeps the pace along the line steady" {
+  tab = open_tab("/")
+  tab.set_frame_rate(10)
+  tab.type("Time", "99")
+  tab.click("Play")
+  wait(200ms)
+  for _ in 0..4 {
+    before = shift(tab, "#border .cursor").x
+    wait(400ms)
+
+    // A fifth of the speed is 10 tiles a second.
+    expect (shift(tab, "#border .cursor").x - before).is_near(40.0, 0.01)
+  }
+}
+
+test "pausing, setting the time and changing the routine each stop the clock" {
+  tab = open_tab("/")
+  tab.click("From the top")
+  wait(200ms)
+  match each(0..3) {
+    0 => tab.click("Pause")
+    1 => tab.type("Time", "40")
+    else => tab.type("Teo lets go at", "95")
+  }
+
+  stopped_at = instant(tab)
+  wait(1s)
+  expect instant(tab) == stopped_at and tab.is_visible("Play")
+}
