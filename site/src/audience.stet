@@ -11,6 +11,8 @@ import ./troupe { Troupe }
 
 const frame = Frame { left: -1480.0, top: -1130.0, width: 2960.0, height: 1130.0 }
 
+live backdrop = tent(frame)
+
 pub view AudienceMosaic() {
   var dragged = Flyer.galla
   live arcs = pair(flyer => arc(show.performance, flyer))
@@ -23,7 +25,7 @@ pub view AudienceMosaic() {
 
   <figure id="audience" class="mosaic">
     <figcaption>"As the audience sees it"</figcaption>
-    <Backdrop frame={frame} layers={tent(frame)}/>
+    <Backdrop frame={frame} layers={@backdrop}/>
     <Scrubber
       frame={frame}
       label="The flyers’ two arcs, under the tent"

@@ -70,7 +70,7 @@ fn laid_along(
 // All the tiles of one color as one SVG path, since thousands of elements would be slow to draw.
 pub data Patch { stone: Stone, lightness: Int, outline: Text }
 
-pub fn patches(tiles: [Tile]) -> List<Patch> {
+pub fn set_in_mortar(tiles: [Tile]) -> List<Patch> {
   var chance = random.new(30)
   var outlines = Map<(Stone, Int), Text>()
   for tile in tiles {

@@ -1,9 +1,9 @@
 import ./point { Frame }
-import ./tiles { Layer, Tile, patches }
+import ./tiles { Layer, Patch, set_in_mortar }
 
-pub view Tilework(tiles: [Tile], joint: F64) {
+pub view Tilework(patches: [Patch], joint: F64) {
   <g class="tilework" stroke-width={joint}>
-    for i, patch in patches(tiles) key i {
+    for i, patch in patches key i {
       <path
         d={patch.outline}
         fill="hsl({patch.stone.hue} {patch.stone.saturation}% {patch.lightness}%)"
@@ -15,6 +15,6 @@ pub view Tilework(tiles: [Tile], joint: F64) {
 // The tiles that never move are a drawing of their own, which the browser only has to paint once.
 pub view Backdrop(frame: Frame, layers: [Layer]) {
   <svg class="backdrop" viewBox={frame.view_box()} aria-hidden="true">
-    for i, layer in layers key i { <Tilework tiles={layer} joint={2.2}/> }
+    for i, layer in layers key i { <Tilework patches={set_in_mortar(layer)} joint={2.2}/> }
   </svg>
 }

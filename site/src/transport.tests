@@ -15,7 +15,8 @@ test "it plays in real time, stops at the end, and then plays again from the top
   tab = open_tab("/")
   tab.set_frame_rate(25)
   tab.click("Slow in the air")
-  tab.double_click("From the top")
+  tab.click("From the top")
+  tab.click("From the top")
   wait(2400ms)
   expect 116 <= instant(tab) <= 120
   wait(2s)

@@ -13,13 +13,15 @@ import ./words { what_is_seen }
 
 const frame = Frame { left: -1040.0, top: -335.0, width: 2080.0, height: 670.0 }
 
+live backdrop = pool(frame)
+
 pub view TravelingMosaic() {
   var viewer = Flyer.galla
   live eye = flyer_at(show.performance, @viewer, show.time)
   live steps = drift(show.performance, @viewer)
 
   <figure id="traveler" class="mosaic" class.weightless={show.scene.both_fly()}>
-    <Backdrop frame={frame} layers={pool(frame)}/>
+    <Backdrop frame={frame} layers={@backdrop}/>
     <Scrubber
       frame={frame}
       label="The path of {@viewer.partner().title}, as {@viewer.title} sees it"

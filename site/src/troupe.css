@@ -6,3 +6,4 @@
 .net polyline:first-child { stroke: var(--ivory); stroke-width: 8; stroke-dasharray: 17 2 }
 
 .spark { fill: none; stroke: #fff6d6; stroke-width: 80; stroke-dasharray: 0.7 3.3 }
+.outline { fill: none; stroke: var(--grout); stroke-width: 9; stroke-linejoin: round }

@@ -4,13 +4,18 @@ import ./motion { bar_at, flyer_at }
 import ./netting { cords }
 import ./point { Point }
 import ./pose { pose_at }
-import ./rig { Flyer }
+import ./rig { Flyer, pair }
 import ./show
-import ./tiles { course }
+import ./tiles { course, set_in_mortar }
 import ./tilework { Tilework }
 
 // In instants.
 const spark_lifetime = 14.0
+
+// Both mosaics show the same figures, so they're only laid once.
+live figures = pair(flyer => {
+  figure(flyer, pose_at(show.performance, flyer, show.time)).map(layer => set_in_mortar(layer))
+})
 
 // Everything that moves, where the clock has it.
 pub view Troupe() {
@@ -23,13 +28,16 @@ pub view Troupe() {
 
 view Figure(flyer: Flyer) {
   live at = flyer_at(show.performance, flyer, show.time)
-  live layers = figure(flyer, pose_at(show.performance, flyer, show.time))
+  live layers = @figures.of(flyer)
 
   <g class="flyer {flyer.name}" transform="translate({@at.x} {@at.y})">
     <g transform="scale({flyer.facing} 1)">
       // A dark outline sets the figure off from the gold behind it.
-      <Tilework tiles={@layers.flat_map(layer => layer)} joint={9.0}/>
-      for i, layer in @layers key i { <Tilework tiles={layer} joint={1.1}/> }
+      <path
+        class="outline"
+        d={@layers.flat_map(layer => layer.map(patch => patch.outline)).join("")}
+      />
+      for i, layer in @layers key i { <Tilework patches={layer} joint={1.1}/> }
     </g>
   </g>
 }
@@ -70,7 +78,7 @@ view Perch(flyer: Flyer) {
   plank = course(wall, seat + Point(F64(flyer.facing) * 10.0, 0.0), 20.0, _ => :ochre)
   strut = course(wall + Point(0.0, 90.0), wall.toward(seat, 0.7), 14.0, _ => :ochre)
 
-  <g class="rigging"><Tilework tiles={strut + plank} joint={2.2}/></g>
+  <g class="rigging"><Tilework patches={set_in_mortar(strut + plank)} joint={2.2}/></g>
 }
 
 view Net() {
