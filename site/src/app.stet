@@ -1,6 +1,7 @@
 import ./audience { AudienceMosaic }
 import ./border { BorderMosaic }
 import ./outcome { Outcome }
+import ./placard { Placard }
 import ./sliders { Sliders }
 import ./transport { Transport }
 import ./traveler { TravelingMosaic }
@@ -13,6 +14,7 @@ view Page() {
         "Galla and Teo have swapped trapezes every night for thirty years. They only ever meet in the air."
       </p>
     </header>
+    <Placard/>
     <div class="controls">
       <Sliders/>
       <Outcome/>

@@ -6,3 +6,4 @@ b { color: var(--gold); font-weight: 400 }
 .tile { fill: var(--leaf); stroke: var(--grout); stroke-width: 1.4 }
 
 .cursor { fill: white; stroke: white; stroke-width: 1.2 }
+.aim { fill: #3a2f24; stroke: var(--ivory); stroke-width: 2; stroke-dasharray: 6 4 }

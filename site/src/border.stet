@@ -1,4 +1,5 @@
 // The third mosaic, which has one tile for each instant that both are in flight.
+import ./placard
 import ./point { Frame }
 import ./scrubber { Scrubber }
 import ./show
@@ -22,6 +23,7 @@ pub view BorderMosaic() {
       on.pull={show.seek(@timeline.time_at(value.x))}
     >
       <rect class="bed" x="-5" y="-11" width={border_width + 10.0} height="22"/>
+      <Aim/>
       for instant in show.shared_instants {
         <rect
           class="tile shade-{shade(instant)}"
@@ -39,4 +41,15 @@ pub view BorderMosaic() {
       />
     </Scrubber>
   </figure>
+}
+
+// The outline of the border that the caption asks for.
+view Aim() {
+  challenge = placard.caption.challenge else return
+
+  for i, aim in challenge.aims key i {
+    :tiles(count) = aim else continue
+    width = F64(count) * tile_width
+    <rect class="aim" x={(border_width - width) / 2.0} y="-11" width={width} height="22"/>
+  }
 }

@@ -1,0 +1,61 @@
+// Shows one caption at a time.
+import icons { Icon }
+import ./show
+import ./story { Challenge, captions }
+
+var position = 0
+pub live caption = captions[@position]
+
+pub view Placard() {
+  live is_won = @caption.challenge?.aims.all(aim => aim.is_met(show.performance)) else true
+
+  <section id="placard" aria-label="Caption">
+    <div aria-live="polite">
+      <h2>{@caption.title}</h2>
+      <p>{@caption.words}</p>
+      if @caption.challenge is some(challenge) {
+        <Aims challenge={challenge}/>
+        <p class="praise" class.earned={@is_won}>{challenge.praise}</p>
+      }
+    </div>
+    <nav aria-label="Captions">
+      <button class="small" on.click={show_me()}>"Show me"</button>
+      <span class="muted">"{@position + 1} of {captions.size}"</span>
+      <button
+        class="small ghost icon"
+        aria-label="Back"
+        disabled={@position == 0}
+        on.click={@position -= 1}
+      >
+        <Icon name={icons.arrow_left}/>
+      </button>
+      <button
+        class="small"
+        class.primary={@is_won}
+        disabled={@position == captions.size - 1}
+        on.click={@position += 1}
+      >
+        "Next"
+      </button>
+    </nav>
+  </section>
+}
+
+fn show_me() {
+  if @caption.challenge is some(challenge) { show.rehearse(challenge.answer) }
+  show.play_from_the_top()
+}
+
+view Aims(challenge: Challenge) {
+  <ul>
+    for i, aim in challenge.aims key i {
+      is_met = aim.is_met(show.performance)
+      <li class.met={is_met}>
+        {aim.label()}
+        <span class="sr-only">
+          if is_met { "(done)" } else { "(not yet)" }
+        </span>
+      </li>
+    }
+  </ul>
+}

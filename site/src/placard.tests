@@ -1,0 +1,55 @@
+import test_tabs { BrowserTab, css, open_tab }
+import ./reading { number }
+
+with test_tabs
+
+fn open_at_caption(position: Int) -> BrowserTab {
+  tab = open_tab("/")
+  for _ in 1..position { tab.click("Next") }
+  tab
+}
+
+test "the captions go forward and back, and stop at each end" {
+  expect open_at_caption(1).is_disabled("Back")
+  tab = open_at_caption(6)
+  expect tab.is_visible("Encore") and tab.is_visible("6 of 6") and tab.is_disabled("Next")
+  tab.click("Back")
+  expect tab.is_visible("Close enough")
+}
+
+test "the border marks the length to aim for, and reaching it is praised" {
+  tab = open_at_caption(3)
+  expect number(tab, "#border .aim", "width")
+    == 40.0 * number(tab, "#border .tile:last-of-type", "width")
+  expect tab.texts(css("#placard li")) == ["40 tiles (not yet)"]
+    and not tab.is_visible(css(".praise"))
+  tab.type("Galla lets go at", "110")
+  expect tab.texts(css("#placard li")) == ["40 tiles (done)"] and tab.is_visible(css(".praise"))
+}
+
+test "a brush only wins if both reach the far bar" {
+  tab = open_at_caption(5)
+  tab.type("Galla lets go at", "85")
+  tab.type("Teo lets go at", "87")
+  expect tab.texts(css("#placard li")) == ["hands brush (done)", "both catch (not yet)"]
+  expect not tab.is_visible("Thirty years. His hand is warm.")
+
+  tab.type("Galla lets go at", "95")
+  tab.type("Teo lets go at", "97")
+  expect tab.is_visible("Thirty years. His hand is warm.")
+}
+
+test "Show me sets the sliders to an answer, and plays it from the top" {
+  tab = open_at_caption(6)
+  tab.click("Show me")
+  expect tab.texts(css(".sliders .number")) == ["9.5 m", "2.06 s", "9.4 m", "2.12 s"]
+  expect tab.count(css("#border .tile")) == 65 and tab.count(css("#border .lit")) == 0
+  expect tab.is_visible("Pause")
+}
+
+test "where there's no challenge, Show me plays the routine as it's been set" {
+  tab = open_at_caption(1)
+  tab.type("Teo lets go at", "90")
+  tab.click("Show me")
+  expect tab.value("Teo lets go at") == "90" and tab.is_visible("Pause")
+}
