@@ -1,4 +1,5 @@
 // The two things that a slider can change about a flyer's part.
+import ./performance { Performance }
 import ./rig { Flyer, Routine, earliest_release, highest_perch, latest_release, lowest_perch }
 
 pub table Dial | verb: Str     | low: Int         | high: Int {
@@ -31,4 +32,21 @@ pub fn Dial.turned(self, routine: Routine, flyer: Flyer, to: Int) -> Routine {
   }
 
   changed
+}
+
+pub type Catchers = both | galla | teo | neither
+
+// Who would reach the far bar at each setting of one dial, from the lowest, if no other were moved.
+pub fn Dial.forecast(self, routine: Routine, flyer: Flyer) -> List<Catchers> {
+  List.filled_by(@high - @low + 1, notch => {
+    performance = Performance(@turned(routine, flyer, @low + notch))
+    catchers(performance.catches(:galla), performance.catches(:teo))
+  })
+}
+
+table catchers(galla_catches: Bool, teo_catches: Bool) -> Catchers {
+  true  | true  => :both
+  true  | false => :galla
+  false | true  => :teo
+  false | false => :neither
 }

@@ -1,4 +1,4 @@
-import ./dials { Dial }
+import ./dials { Catchers, Dial }
 import ./rig { Flyer }
 import ./show
 import ./words { setting }
@@ -8,11 +8,27 @@ pub view Sliders() {
     for flyer in Flyer.all {
       for dial in Dial.all { <Slider flyer={flyer} dial={dial}/> }
     }
+    <p class="muted">
+      "The marks show who would reach the far bar: "
+      <b class="galla">"Galla"</b>", "
+      <b class="teo">"Teo"</b>
+      " or "
+      <b class="both">"both"</b>"."
+    </p>
   </div>
 }
 
 view Slider(flyer: Flyer, dial: Dial) {
   live reading = dial.reading(show.routine, flyer)
+  var forecast: List<Catchers> = []
+
+  // A forecast plays out dozens of performances, so it waits for a slider to come to rest.
+  task update_forecast {
+    restart on show.routine
+
+    await sleep(80ms)
+    @forecast = dial.forecast(show.routine, flyer)
+  }
 
   <label id="slider-{flyer.name}-{dial.name}" class={flyer.name}>
     <span><b>{flyer.title}</b>" {dial.verb}"</span>
@@ -26,5 +42,8 @@ view Slider(flyer: Flyer, dial: Dial) {
       value={@reading}
       on.input={show.rehearse(dial.turned(show.routine, flyer, value))}
     />
+    <span class="marks" aria-hidden="true">
+      for notch, catchers in @forecast key notch { <i class={catchers.name}></i> }
+    </span>
   </label>
 }

@@ -1,5 +1,5 @@
 // The places and gaps here were worked out apart from the page, from a pendulum and a parabola.
-import test_tabs { css, open_tab }
+import test_tabs { css, open_tab, wait }
 import ./reading { is_near, shift }
 
 with test_tabs
@@ -45,4 +45,31 @@ test "if one lands before the other lets go, their hands never pass" {
   tab.type("Teo lets go at", "125")
   expect tab.texts(css("#outcome dd")) == ["never pass", "misses", "misses"]
   expect tab.value("Time") == "125"
+}
+
+test "the marks under a slider say who catches when it's moved there" {
+  tab = open_tab("/")
+  (id, label, lowest, settings) = each(
+    ("teo-release", "Teo lets go at", 75, [90, 91, 92, 93, 101, 102, 103, 105, 106]),
+    ("galla-height", "Galla starts from", 75, [75, 86, 87, 88, 89, 90, 91, 92, 95]),
+  )
+  for setting in settings {
+    wait(100ms)
+    mark = "#slider-{id} i:nth-child({setting - lowest + 1})"
+    forecast = ["galla", "teo"].map(name => {
+      if tab.count(css("{mark}.both, {mark}.{name}")) == 1 { "catches" } else { "misses" }
+    })
+
+    tab.type(label, "{setting}")
+    expect tab.texts(css("#outcome :is(.galla, .teo) dd")).join(" ") == forecast.join(" ")
+  }
+}
+
+test "moving one slider changes the marks under another" {
+  tab = open_tab("/")
+  wait(100ms)
+  expect tab.count(css("#slider-teo-release i.both")) == 10
+  tab.type("Galla lets go at", "125")
+  wait(100ms)
+  expect tab.count(css("#slider-teo-release i.both")) == 0
 }
