@@ -2,6 +2,8 @@ import ./audience { AudienceMosaic }
 import ./border { BorderMosaic }
 import ./outcome { Outcome }
 import ./placard { Placard }
+import ./rig { usual_routine }
+import ./show
 import ./sliders { Sliders }
 import ./transport { Transport }
 import ./traveler { TravelingMosaic }
@@ -18,6 +20,13 @@ view Page() {
     <div class="controls">
       <Sliders/>
       <Outcome/>
+      <button
+        class="small"
+        disabled={show.routine == usual_routine}
+        on.click={show.rehearse(usual_routine)}
+      >
+        "Back to their usual routine"
+      </button>
     </div>
     <div class="wall">
       <AudienceMosaic/>

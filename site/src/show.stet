@@ -1,11 +1,13 @@
 // The one routine and the one clock that all three mosaics are drawn from.
+import router
+import ./address { read_routine, write_routine }
 import ./motion { instant_at, moment_they_pass, slow_motion_rate }
 import ./performance { Performance }
 import ./rig { Routine, usual_routine }
 import ./space { instants_per_second }
 
-pub var routine: Routine = usual_routine
-pub var time = moment_they_pass(Performance(usual_routine))
+pub var routine: Routine = routine_in_address()
+pub var time = moment_they_pass(Performance(routine_in_address()))
 pub var is_playing = false
 pub var is_slow_in_the_air = true
 
@@ -56,4 +58,16 @@ task run_the_clock {
   }
 
   pause()
+}
+
+fn routine_in_address() -> Routine {
+  read_routine(router.query("routine") else "") else usual_routine
+}
+
+// Browsers limit how often an address may change, so this waits for the sliders to rest.
+task keep_the_address {
+  restart on @routine
+
+  await sleep(400ms)
+  if @routine != routine_in_address() { router.replace("?routine={write_routine(@routine)}") }
 }
