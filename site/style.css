@@ -63,6 +63,7 @@ input[type="range"] {
   min-height: 0;
   margin: 0;
   padding: 0;
+  border-radius: 0;
 
   &::-webkit-slider-thumb { width: var(--thumb); height: var(--thumb); border-radius: 2px }
   &::-moz-range-thumb { box-sizing: border-box; width: var(--thumb); height: var(--thumb); border-radius: 2px }

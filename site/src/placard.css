@@ -3,13 +3,13 @@
   display: grid;
   grid-template-rows: 1fr auto;
   gap: 0.5rem;
-  min-height: 15.5rem;
+  min-height: 15rem;
   padding: 0.75rem 0.85rem;
   border: 3px double #8a6a2a;
   background: #171725;
 }
 
-h2 { margin: 0; color: var(--gold); font-size: 1.3rem; font-weight: 400; letter-spacing: 0 }
+h2 { margin: 0; color: var(--gold); font: 1.4rem/1.2 var(--font-heading) }
 p { margin: 0.35rem 0 0; font: 1.02rem/1.3 var(--font-heading) }
 
 /* Room is kept for it, so that winning doesn't move a slider that's being dragged. */

@@ -73,3 +73,11 @@ test "moving one slider changes the marks under another" {
   wait(100ms)
   expect tab.count(css("#slider-teo-release i.both")) == 0
 }
+
+test "the middle mark is under the middle of its slider" {
+  tab = open_tab("/")
+  wait(100ms)
+  slider = tab.bounding_box(css("#slider-teo-release input"))
+  mark = tab.bounding_box(css("#slider-teo-release i:nth-child(26)"))
+  expect (mark.x + mark.width / 2.0).is_near(slider.x + slider.width / 2.0, 1.0)
+}
