@@ -1,11 +1,10 @@
-// The places here were worked out apart from the page, from a pendulum and then a parabola.
-import test_tabs { BrowserTab, css, open_tab }
-import ./reading { is_near, number, shift, tile_start }
+import test_tabs { BrowserTab, css }
+import ./reading { open_worked_example, is_near, number, shift, tile_start }
 
 with test_tabs
 
 test "the flyers start on their perches, and cross where the textbook puts them" {
-  tab = open_tab("/")
+  tab = open_worked_example()
   tab.type("Time", "0")
   expect is_near(shift(tab, "#audience .flyer.galla"), -1268.3, -930.0)
   expect is_near(shift(tab, "#audience .flyer.teo"), 1325.4, -910.0)
@@ -17,7 +16,7 @@ test "the flyers start on their perches, and cross where the textbook puts them"
 }
 
 test "each arc is laid where its flyer goes, and is lit as far as the clock" {
-  tab = open_tab("/")
+  tab = open_worked_example()
   tab.type("Time", "110")
   expect is_near(tile_start(tab, "#audience [data-flyer=galla]", 115), 94.2, -599.3)
   expect is_near(tile_start(tab, "#audience [data-flyer=teo]", 115), 0.8, -668.6)
@@ -31,14 +30,14 @@ test "each arc is laid where its flyer goes, and is lit as far as the clock" {
 
 // Galla starts 6.08 m left of her pivot and 1.2 m below it, and the bar is 5.3 / 6.2 of the way.
 test "a bar hangs between its pivot and its flyer" {
-  tab = open_tab("/")
+  tab = open_worked_example()
   tab.type("Time", "0")
   bar = "#audience .trapeze.galla circle"
   expect is_near(Point(number(tab, bar, "cx"), number(tab, bar, "cy")), -1180.0, -947.4)
 }
 
 test "the net is level until someone lands, and then dips under them" {
-  tab = open_tab("/")
+  tab = open_worked_example()
   tab.type("Teo lets go at", "88")
   expect lowest_knot(tab).y == -184.0
 

@@ -1,10 +1,10 @@
-import test_tabs { css, open_tab }
-import ./reading { shift }
+import test_tabs { css }
+import ./reading { open_worked_example, shift }
 
 with test_tabs
 
 test "the border has a tile for each instant that the traveler sees both falling" {
-  tab = open_tab("/")
+  tab = open_worked_example()
   var falling = 0
   for instant in 90..130 {
     tab.type("Time", "{instant}")
@@ -18,7 +18,7 @@ test "the border has a tile for each instant that the traveler sees both falling
 
 // The 21 tiles are 10 wide, so the first, which is instant 99, begins at 480 − 105.
 test "the cursor follows the clock" {
-  tab = open_tab("/")
+  tab = open_worked_example()
   tab.type("Time", "104")
   expect shift(tab, "#border .cursor").x == 425.0
   tab.type("Time", "0")
@@ -26,7 +26,7 @@ test "the cursor follows the clock" {
 }
 
 test "a routine with no shared instant has no gold in any picture" {
-  tab = open_tab("/")
+  tab = open_worked_example()
   tab.type("Galla lets go at", "75")
   tab.type("Teo lets go at", "125")
   expect tab.count(css("#border .tile, .trail .gold, .string")) == 0

@@ -56,7 +56,7 @@ test "the partner's path turns, and doesn't just speed up, beside a bar" (routin
 test "in the usual routine both catch, and their hands stay apart" {
   performance = Performance(usual_routine)
   expect performance.catch_count() == 2
-  expect performance.shared_instants().first() == 99
+  expect performance.shared_instants().first() == 100
   expect performance.closest_pass()?.is_brush() == false
 }
 

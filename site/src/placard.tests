@@ -1,10 +1,10 @@
-import test_tabs { BrowserTab, css, open_tab }
-import ./reading { number }
+import test_tabs { BrowserTab, css }
+import ./reading { open_worked_example, number }
 
 with test_tabs
 
 fn open_at_caption(position: Int) -> BrowserTab {
-  tab = open_tab("/")
+  tab = open_worked_example()
   for _ in 1..position { tab.click("Next") }
   tab
 }

@@ -1,6 +1,10 @@
 // Helpers that read the pictures back.
-import test_tabs { BrowserTab, css }
+import test_tabs { BrowserTab, css, open_tab }
 import ./point { Point }
+
+// The tests' places, gaps and speeds were worked out for this routine apart from the page, from a
+// pendulum and then a parabola. Galla lets go at instant 87, and Teo at 99.
+pub fn open_worked_example() -> BrowserTab { open_tab("/?routine=93-87-91-99") }
 
 pub fn number(tab: BrowserTab, selector: Str, name: Str) -> F64 {
   tab.attribute(css(selector), name)?.to_float() else panic("{selector} has no {name}")

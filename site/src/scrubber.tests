@@ -1,6 +1,5 @@
-// The places here were worked out apart from the page, from a pendulum and then a parabola.
-import test_tabs { BrowserTab, css, open_tab }
-import ./reading { is_near, shift }
+import test_tabs { BrowserTab, css }
+import ./reading { open_worked_example, is_near, shift }
 
 with test_tabs
 
@@ -21,21 +20,21 @@ fn shows_the_middle_of_instant_110(tab: BrowserTab) -> Bool {
 }
 
 test "dragging Galla along her arc moves all three pictures" {
-  tab = open_tab("/")
+  tab = open_worked_example()
   press(tab, "audience", -1020.0, -545.0)
   tab.point_at(mosaic("audience"), 22.6, -606.0)
   expect shows_the_middle_of_instant_110(tab)
 }
 
 test "dragging Teo along the straight line moves all three pictures" {
-  tab = open_tab("/")
+  tab = open_worked_example()
   press(tab, "traveler", 744.0, 87.0)
   tab.point_at(mosaic("traveler"), 36.4, -37.4)
   expect shows_the_middle_of_instant_110(tab)
 }
 
 test "dragging along the border moves all three pictures, and stops at its ends" {
-  tab = open_tab("/")
+  tab = open_worked_example()
   press(tab, "border", 100.0, 0.0)
   tab.point_at(mosaic("border"), 490.0, 0.0)
   expect shows_the_middle_of_instant_110(tab)
@@ -46,7 +45,7 @@ test "dragging along the border moves all three pictures, and stops at its ends"
 }
 
 test "a drag stays with the flyer that it began on, even over the other's arc" {
-  tab = open_tab("/")
+  tab = open_worked_example()
   press(tab, "audience", 1084.0, -518.0)
 
   // Galla is here at instant 100. Teo doesn't come by until after 125.
@@ -55,7 +54,7 @@ test "a drag stays with the flyer that it began on, even over the other's arc" {
 }
 
 test "time stays put once the button is let go" {
-  tab = open_tab("/")
+  tab = open_worked_example()
   press(tab, "border", 490.0, 0.0)
   tab.pointer_up()
   tab.point_at(mosaic("border"), 100.0, 0.0)
@@ -63,7 +62,7 @@ test "time stays put once the button is let go" {
 }
 
 test "a second finger is ignored, and an interrupted touch puts time back" {
-  tab = open_tab("/")
+  tab = open_worked_example()
   tab.type("Time", "30")
   tab.finger_down(mosaic("border"), 490.0, 0.0)
   tab.finger_down(mosaic("border"), 800.0, 0.0, finger: 2)

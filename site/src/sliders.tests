@@ -1,17 +1,16 @@
-// The places and gaps here were worked out apart from the page, from a pendulum and a parabola.
 import test_tabs { css, open_tab, wait }
-import ./reading { is_near, shift }
+import ./reading { open_worked_example, is_near, shift }
 
 with test_tabs
 
 test "the page opens on the usual routine" {
   tab = open_tab("/")
-  expect tab.texts(css(".sliders .number")) == ["9.3 m", "1.74 s", "9.1 m", "1.98 s"]
-  expect tab.texts(css("#outcome dd")) == ["87 cm apart", "catches", "catches"]
+  expect tab.texts(css(".sliders .number")) == ["9.3 m", "2.00 s", "9.1 m", "1.90 s"]
+  expect tab.texts(css("#outcome dd")) == ["51 cm apart", "catches", "catches"]
 }
 
 test "a height slider moves its own flyer's start" {
-  tab = open_tab("/")
+  tab = open_worked_example()
   tab.type("Galla starts from", "75")
   tab.type("Teo starts from", "95")
   expect tab.texts(css(".sliders .number")) == ["7.5 m", "1.74 s", "9.5 m", "1.98 s"]
@@ -22,7 +21,7 @@ test "a height slider moves its own flyer's start" {
 }
 
 test "a change sets the clock to the moment they pass" {
-  tab = open_tab("/")
+  tab = open_worked_example()
   tab.type("Galla lets go at", "99")
   tab.type("Teo lets go at", "103")
   expect tab.texts(css("#outcome dd")) == ["brush", "catches", "catches"]
@@ -30,7 +29,7 @@ test "a change sets the clock to the moment they pass" {
 }
 
 test "if Teo lets go early, only he misses, and he comes to rest in the net" {
-  tab = open_tab("/")
+  tab = open_worked_example()
   tab.type("Teo lets go at", "88")
   expect tab.texts(css("#outcome dd")) == ["17 cm apart", "catches", "misses"]
 
@@ -40,7 +39,7 @@ test "if Teo lets go early, only he misses, and he comes to rest in the net" {
 }
 
 test "if one lands before the other lets go, their hands never pass" {
-  tab = open_tab("/")
+  tab = open_worked_example()
   tab.type("Galla lets go at", "75")
   tab.type("Teo lets go at", "125")
   expect tab.texts(css("#outcome dd")) == ["never pass", "misses", "misses"]
@@ -48,7 +47,7 @@ test "if one lands before the other lets go, their hands never pass" {
 }
 
 test "the marks under a slider say who catches when it's moved there" {
-  tab = open_tab("/")
+  tab = open_worked_example()
   (id, label, lowest, settings) = each(
     ("teo-release", "Teo lets go at", 75, [90, 91, 92, 93, 101, 102, 103, 105, 106]),
     ("galla-height", "Galla starts from", 75, [75, 86, 87, 88, 89, 90, 91, 92, 95]),
@@ -66,7 +65,7 @@ test "the marks under a slider say who catches when it's moved there" {
 }
 
 test "moving one slider changes the marks under another" {
-  tab = open_tab("/")
+  tab = open_worked_example()
   wait(100ms)
   expect tab.count(css("#slider-teo-release i.both")) == 10
   tab.type("Galla lets go at", "125")
@@ -75,7 +74,7 @@ test "moving one slider changes the marks under another" {
 }
 
 test "the middle mark is under the middle of its slider" {
-  tab = open_tab("/")
+  tab = open_worked_example()
   wait(100ms)
   slider = tab.bounding_box(css("#slider-teo-release input"))
   mark = tab.bounding_box(css("#slider-teo-release i:nth-child(26)"))

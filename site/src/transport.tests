@@ -1,18 +1,18 @@
-import test_tabs { BrowserTab, open_tab, wait }
-import ./reading { shift }
+import test_tabs { BrowserTab, wait }
+import ./reading { open_worked_example, shift }
 
 with test_tabs
 
 fn instant(tab: BrowserTab) -> Int { tab.value("Time").to_int() else panic("there's no time") }
 
 test "the page waits at the moment they pass" {
-  tab = open_tab("/")
+  tab = open_worked_example()
   wait(2s)
   expect instant(tab) == 105 and tab.is_visible("Play")
 }
 
 test "it plays in real time, stops at the end, and then plays again from the top" {
-  tab = open_tab("/")
+  tab = open_worked_example()
   tab.set_frame_rate(25)
   tab.click("Slow in the air")
   tab.click("From the top")
@@ -28,7 +28,7 @@ test "it plays in real time, stops at the end, and then plays again from the top
 }
 
 test "slow motion keeps the pace along the line steady" {
-  tab = open_tab("/")
+  tab = open_worked_example()
   tab.set_frame_rate(10)
   tab.type("Time", "99")
   tab.click("Play")
@@ -43,7 +43,7 @@ test "slow motion keeps the pace along the line steady" {
 }
 
 test "pausing, setting the time and changing the routine each stop the clock" {
-  tab = open_tab("/")
+  tab = open_worked_example()
   tab.click("From the top")
   wait(200ms)
   match each(0..3) {

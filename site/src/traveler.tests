@@ -1,6 +1,5 @@
-// The places and speeds here were worked out apart from the page, from a pendulum and a parabola.
-import test_tabs { BrowserTab, css, open_tab }
-import ./reading { is_near, number, shift, tile_start }
+import test_tabs { BrowserTab, css }
+import ./reading { open_worked_example, is_near, number, shift, tile_start }
 
 with test_tabs
 
@@ -17,7 +16,7 @@ fn off_the_string(tab: BrowserTab, instant: Int) -> F64 {
 }
 
 test "whoever it travels with stays in the middle, and the other goes by on the tiles" {
-  tab = open_tab("/")
+  tab = open_worked_example()
   tab.type("Time", "115")
   expect is_near(drawn_at(tab, "galla"), 0.0, 0.0) and is_near(drawn_at(tab, "teo"), -93.5, -69.4)
   expect is_near(tile_start(tab, "#traveler .trail", 115), -93.5, -69.4)
@@ -29,7 +28,7 @@ test "whoever it travels with stays in the middle, and the other goes by on the 
 }
 
 test "the gold tiles are evenly spaced along the string, and the path leaves it at both ends" {
-  tab = open_tab("/")
+  tab = open_worked_example()
   expect tab.count(css("#traveler .gold")) == 21
   for instant in 99..=119 {
     step = tile_start(tab, "#traveler .trail", instant + 1)
@@ -42,7 +41,7 @@ test "the gold tiles are evenly spaced along the string, and the path leaves it 
 }
 
 test "the inscription says what is bending the path, or how steady the pace is" {
-  tab = open_tab("/")
+  tab = open_worked_example()
   tab.type("Time", "50")
   expect tab.texts(css("#sight")) == ["Both hold a bar, and the path bends."]
   tab.type("Time", "98")
@@ -61,7 +60,7 @@ test "the inscription says what is bending the path, or how steady the pace is" 
 }
 
 test "an arrow points to a partner who is out of the picture" {
-  tab = open_tab("/")
+  tab = open_worked_example()
   tab.type("Time", "50")
   expect tab.texts(css(".out-of-sight text")) == ["21 m"] and shift(tab, ".out-of-sight").x > 900.0
   tab.click("Travel with Teo")
@@ -71,7 +70,7 @@ test "an arrow points to a partner who is out of the picture" {
 }
 
 test "there's a spark in both pictures only once hands have brushed" {
-  tab = open_tab("/")
+  tab = open_worked_example()
   tab.type("Time", "107")
   expect tab.count(css(".spark")) == 0
   tab.type("Galla lets go at", "99")
