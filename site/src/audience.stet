@@ -9,9 +9,10 @@ import ./tilework { Backdrop }
 import ./trail { Trail }
 import ./troupe { Troupe }
 
-const frame = Frame { left: -1480.0, top: -1130.0, width: 2960.0, height: 1130.0 }
+const whole = Frame { left: -1480.0, top: -1130.0, width: 2960.0, height: 1130.0 }
 
-live backdrop = tent(frame)
+live backdrop = tent(whole)
+live frame = if show.is_close_up { whole.magnified(2.0, Point(0.0, -670.0)) } else { whole }
 
 pub view AudienceMosaic() {
   var dragged = Flyer.galla
@@ -25,9 +26,9 @@ pub view AudienceMosaic() {
 
   <figure id="audience" class="mosaic">
     <figcaption>"As the audience sees it"</figcaption>
-    <Backdrop frame={frame} layers={@backdrop}/>
+    <Backdrop frame={@frame} layers={@backdrop}/>
     <Scrubber
-      frame={frame}
+      frame={@frame}
       label="The flyers’ two arcs, under the tent"
       on.grab={grab(value)}
       on.pull={show.seek(nearest_on(@arcs.of(@dragged), value, show.time).time)}

@@ -42,6 +42,11 @@ pub fn Frame.grown(self, margin: F64) -> Frame {
   }
 }
 
+pub fn Frame.magnified(self, times: F64, center: Point) -> Frame {
+  (width, height) = (@width / times, @height / times)
+  Frame { left: center.x - width / 2.0, top: center.y - height / 2.0, width, height }
+}
+
 // The point that's these shares of the way across and down.
 pub fn Frame.point_at(self, across: F64, down: F64) -> Point {
   Point(@left + across * @width, @top + down * @height)

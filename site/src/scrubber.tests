@@ -74,3 +74,14 @@ test "a second finger is ignored, and an interrupted touch puts time back" {
   tab.finger_move(mosaic("border"), 490.0, 0.0)
   expect tab.value("Time") == "110"
 }
+
+test "close up, the flyers are twice the size and can still be dragged" {
+  tab = open_worked_example()
+  width = tab.bounding_box(css("#audience .flyer.galla")).width
+  tab.click("Close up")
+  expect tab.bounding_box(css("#audience .flyer.galla")).width.is_near(2.0 * width, 1.0)
+
+  press(tab, "audience", -352.0, -512.0)
+  tab.point_at(mosaic("audience"), 22.6, -606.0)
+  expect shows_the_middle_of_instant_110(tab)
+}

@@ -10,6 +10,7 @@ pub var routine: Routine = routine_in_address()
 pub var time = moment_they_pass(Performance(routine_in_address()))
 pub var is_playing = false
 pub var is_slow_in_the_air = true
+pub var is_close_up = false
 
 pub live performance = Performance(@routine)
 pub live shared_instants = @performance.shared_instants()
@@ -35,6 +36,7 @@ pub fn seek(to: F64) {
   @time = to.clamp(0.0, @end)
 }
 
+pub fn set_close_up(is_on: Bool) { @is_close_up = is_on }
 pub fn set_slow_motion(is_on: Bool) { @is_slow_in_the_air = is_on }
 
 // Changes the routine, and shows the moment they pass, which is what the change is for.

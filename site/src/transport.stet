@@ -33,5 +33,14 @@ pub view Transport() {
       />
       "Slow in the air"
     </label>
+    <label>
+      <input
+        type="checkbox"
+        role="switch"
+        checked={show.is_close_up}
+        on.change={show.set_close_up(checked)}
+      />
+      "Close up"
+    </label>
   </div>
 }

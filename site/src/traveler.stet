@@ -11,9 +11,10 @@ import ./trail { Trail }
 import ./troupe { Troupe }
 import ./words { what_is_seen }
 
-const frame = Frame { left: -1040.0, top: -335.0, width: 2080.0, height: 670.0 }
+const whole = Frame { left: -1040.0, top: -335.0, width: 2080.0, height: 670.0 }
 
-live backdrop = pool(frame)
+live backdrop = pool(whole)
+live frame = if show.is_close_up { whole.magnified(1.6, Point {}) } else { whole }
 
 pub view TravelingMosaic() {
   var viewer = Flyer.galla
@@ -21,9 +22,9 @@ pub view TravelingMosaic() {
   live steps = drift(show.performance, @viewer)
 
   <figure id="traveler" class="mosaic" class.weightless={show.scene.both_fly()}>
-    <Backdrop frame={frame} layers={@backdrop}/>
+    <Backdrop frame={@frame} layers={@backdrop}/>
     <Scrubber
-      frame={frame}
+      frame={@frame}
       label="The path of {@viewer.partner().title}, as {@viewer.title} sees it"
       on.pull={show.seek(nearest_on(@steps, value, show.time).time)}
     >
@@ -54,10 +55,10 @@ view TautString(viewer: Flyer) {
 view OutOfSight(partner: Flyer, eye: Point) {
   seen = flyer_at(show.performance, partner, show.time) - eye
 
-  if frame.grown(40.0).has(seen) { return }
+  if @frame.grown(40.0).has(seen) { return }
 
   // It stays above the inscription.
-  at = seen * (1.0 / max(seen.x.abs() / 930.0, seen.y.abs() / 170.0))
+  at = seen * min((@frame.width / 2.0 - 110.0) / seen.x.abs(), 0.25 * @frame.height / seen.y.abs())
 
   <g class="out-of-sight {partner.name}" transform="translate({at.x} {at.y})">
     <path d="M58-16l26 16l-26 16z" transform="rotate({-seen.angle()})"/>
