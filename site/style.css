@@ -68,3 +68,15 @@ input[type="range"] {
   &::-webkit-slider-thumb { width: var(--thumb); height: var(--thumb); border-radius: 2px }
   &::-moz-range-thumb { box-sizing: border-box; width: var(--thumb); height: var(--thumb); border-radius: 2px }
 }
+
+@media (width < 56rem) {
+  main { grid-template: "header" "caption" "wall" "sliders" / minmax(0, 1fr); padding: 0.75rem }
+  .mosaic { margin-inline: -0.75rem }
+}
+
+/* On a phone the pictures are too small to write on. */
+@media (width < 40rem) {
+  .mosaic { padding-top: 1.2rem }
+  .mosaic figcaption { font-size: 0.85rem }
+  #border { padding-top: 0 }
+}

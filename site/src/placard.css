@@ -24,3 +24,7 @@ li::before { content: ""; display: inline-block; width: 0.8em; height: 0.8em; ma
 
 nav { display: flex; align-items: center; gap: 0.4rem }
 nav span { margin-left: auto; font-size: 0.8rem }
+
+@media (width < 56rem) {
+  #placard { min-height: 0 }
+}

@@ -10,3 +10,9 @@ button { inset: auto 0.9rem 0.9rem auto; background: var(--plaque) }
 
 .out-of-sight { fill: var(--costume); font: 38px var(--font-heading); text-anchor: middle }
 .out-of-sight text { dominant-baseline: central }
+
+@media (width < 40rem) {
+  #traveler { padding-bottom: 2.3rem }
+  #sight { inset: auto 8.5rem 0 0.25rem; height: 2.2rem; align-content: center; font-size: 0.85rem; line-height: 1.1 }
+  button { bottom: 0.1rem }
+}
