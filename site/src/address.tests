@@ -8,17 +8,17 @@ test "a routine survives a reload, until it's reset" with test_tabs {
   tab = open_tab("/")
   tab.type("Teo starts from", "80")
   wait(1s)
-  expect tab.address().ends_with("/?routine=93-100-80-95")
+  expect tab.address().ends_with("/?routine=95-98-80-100")
   tab.reload()
-  expect tab.texts(css(".sliders .number")) == ["9.3 m", "2.00 s", "8.0 m", "1.90 s"]
+  expect tab.texts(css(".sliders .number")) == ["9.5 m", "1.96 s", "8.0 m", "2.00 s"]
 
   tab.click("Back to their usual routine")
   wait(1s)
   tab.reload()
-  expect tab.value("Teo starts from") == "91" and tab.is_disabled("Back to their usual routine")
+  expect tab.value("Teo starts from") == "86" and tab.is_disabled("Back to their usual routine")
 }
 
 test "a damaged address opens the usual routine" with test_tabs {
   tab = open_tab("/?routine={each("", "80-90-80", "80-90-80-126", "80-x-80-90", "80-90-80-90-1")}")
-  expect tab.texts(css(".sliders .number")) == ["9.3 m", "2.00 s", "9.1 m", "1.90 s"]
+  expect tab.texts(css(".sliders .number")) == ["9.5 m", "1.96 s", "8.6 m", "2.00 s"]
 }

@@ -20,11 +20,11 @@ test "the captions go forward and back, and stop at each end" {
 test "the border marks the length to aim for, and reaching it is praised" {
   tab = open_at_caption(3)
   expect number(tab, "#border .aim", "width")
-    == 40.0 * number(tab, "#border .tile:last-of-type", "width")
-  expect tab.texts(css("#placard li")) == ["40 tiles (not yet)"]
+    == 50.0 * number(tab, "#border .tile:last-of-type", "width")
+  expect tab.texts(css("#placard li")) == ["50 tiles (not yet)"]
     and not tab.is_visible(css(".praise"))
   tab.type("Galla lets go at", "110")
-  expect tab.texts(css("#placard li")) == ["40 tiles (done)"] and tab.is_visible(css(".praise"))
+  expect tab.texts(css("#placard li")) == ["50 tiles (done)"] and tab.is_visible(css(".praise"))
 }
 
 test "a brush only wins if both reach the far bar" {

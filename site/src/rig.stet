@@ -65,7 +65,7 @@ pub fn routine_of(galla: (Height, Release), teo: (Height, Release)) -> Routine {
 }
 
 // What they have flown for thirty years.
-pub const usual_routine = routine_of((93, 100), (91, 95))
+pub const usual_routine = routine_of((95, 98), (86, 100))
 
 // Galla hangs 6.2 m from a pivot that's 6.6 m left of the middle, and √(6.2² − 3²) is 5.426.
 expect Flyer.galla.start(75) == Vector { x: -12_025_863, y: 7_500_000 }

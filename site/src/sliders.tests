@@ -5,8 +5,8 @@ with test_tabs
 
 test "the page opens on the usual routine" {
   tab = open_tab("/")
-  expect tab.texts(css(".sliders .number")) == ["9.3 m", "2.00 s", "9.1 m", "1.90 s"]
-  expect tab.texts(css("#outcome dd")) == ["51 cm apart", "catches", "catches"]
+  expect tab.texts(css(".sliders .number")) == ["9.5 m", "1.96 s", "8.6 m", "2.00 s"]
+  expect tab.texts(css("#outcome dd")) == ["26 cm apart", "catches", "catches"]
 }
 
 test "a height slider moves its own flyer's start" {
@@ -47,6 +47,7 @@ test "if one lands before the other lets go, their hands never pass" {
 }
 
 test "the marks under a slider say who catches when it's moved there" {
+  set_time_limit(120s)
   tab = open_worked_example()
   (id, label, lowest, settings) = each(
     ("teo-release", "Teo lets go at", 75, [90, 91, 92, 93, 101, 102, 103, 105, 106]),

@@ -46,7 +46,7 @@ pub const captions: List<Caption> = [
     words: "The border has one tile for each instant that both are in flight. Move the sliders to "
       + "lengthen it. There is a net.",
     challenge: Challenge {
-      aims: [:tiles(40)],
+      aims: [:tiles(50)],
       praise: "That’s the longest they have ever had.",
       answer: routine_of((93, 110), (91, 99)),
     },
@@ -55,7 +55,7 @@ pub const captions: List<Caption> = [
     title: "And still get across",
     words: "Falling together is easy. Keep the border long, and have both of them reach the far bar.",
     challenge: Challenge {
-      aims: [:tiles(40), :both_catch],
+      aims: [:tiles(50), :both_catch],
       praise: "All that time, and both safely over.",
       answer: routine_of((93, 98), (91, 104)),
     },

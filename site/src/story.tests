@@ -14,6 +14,6 @@ test "each challenge is won by its own answer, and not by the routine before it"
 }
 
 test "a border that's exactly long enough counts" {
-  expect Aim.tiles(29).is_met(Performance(usual_routine))
-  expect not Aim.tiles(30).is_met(Performance(usual_routine))
+  expect Aim.tiles(35).is_met(Performance(usual_routine))
+  expect not Aim.tiles(36).is_met(Performance(usual_routine))
 }
