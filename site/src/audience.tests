@@ -22,8 +22,8 @@ test "each arc is laid where its flyer goes, and is lit as far as the clock" {
   expect is_near(tile_start(tab, "#audience [data-flyer=teo]", 115), 0.8, -668.6)
 
   // Galla flies alone from instant 87, and Teo joins her at 99.
-  expect tab.count(css("#audience [data-flyer=galla] .bronze.lit")) == 12
-  expect tab.count(css("#audience [data-flyer=teo] .bronze.lit")) == 0
+  expect tab.count(css("#audience [data-flyer=galla] .thin_gold.lit")) == 12
+  expect tab.count(css("#audience [data-flyer=teo] .thin_gold.lit")) == 0
   expect tab.count(css("#audience [data-flyer=teo] .gold.lit")) == 12
   expect tab.count(css("#audience [data-flyer=teo] .gold")) == 21
 }

@@ -36,8 +36,8 @@ pub fn slow_motion_rate(shared_instants: [Int], time: F64) -> F64 {
   0.2 + 0.8 * (outside / 25.0).clamp(0.0, 1.0)
 }
 
-// Gold is for an instant when both fly, and bronze is for the rest of a flyer's arc.
-pub type Metal = gold | bronze | pewter
+// Gold is for an instant when both fly, and thin gold is for the rest of a flyer's arc.
+pub type Metal = gold | thin_gold | pewter
 
 // One tile of a trail, which reaches from where someone is at an instant to where they are next.
 pub data Step { key instant: Int, from: Point, to: Point, metal: Metal }
@@ -48,7 +48,7 @@ pub fn arc(performance: Performance, flyer: Flyer) -> List<Step> {
     performance,
     scene => scene.place(flyer),
     scene => {
-      if scene.both_fly() { :gold } else if scene.is_flying(flyer) { :bronze } else { :pewter }
+      if scene.both_fly() { :gold } else if scene.is_flying(flyer) { :thin_gold } else { :pewter }
     },
   )
 }

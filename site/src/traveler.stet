@@ -61,7 +61,7 @@ view OutOfSight(partner: Flyer, eye: Point) {
   at = seen * min((@frame.width / 2.0 - 110.0) / seen.x.abs(), 0.25 * @frame.height / seen.y.abs())
 
   <g class="out-of-sight {partner.name}" transform="translate({at.x} {at.y})">
-    <path d="M58-16l26 16l-26 16z" transform="rotate({-seen.angle()})"/>
+    <path d="M50-14l44 14l-44 14l10-14z" transform="rotate({-seen.angle()})"/>
     <text>"{(seen.length() / 100.0).to_fixed(0)} m"</text>
   </g>
 }
