@@ -52,3 +52,15 @@ fn lowest_knot(tab: BrowserTab) -> Point {
   numbers.chunks(2).map(xy => Point(xy[0], xy[1])).max_by(knot => knot.y)
     else panic("there's no net")
 }
+
+test "each flyer starts on their own perch, facing the other" {
+  tab = open_worked_example()
+  tab.type("Teo starts from", "75")
+  tab.type("Time", "0")
+  for (name, facing) in [("galla", 1), ("teo", -1)] {
+    flyer = tab.bounding_box(css("#audience .flyer.{name}"))
+    perch = tab.bounding_box(css("#audience .perch.{name}"))
+    expect flyer.y < perch.y < flyer.y + flyer.height and (flyer.x - perch.x).abs() < flyer.width
+    expect tab.attribute(css("#audience .flyer.{name} > g"), "transform") == "scale({facing} 1)"
+  }
+}

@@ -1,5 +1,5 @@
 import test_tabs { css }
-import ./reading { open_worked_example, shift }
+import ./reading { number, open_worked_example, shift }
 
 with test_tabs
 
@@ -20,6 +20,7 @@ test "the border has a tile for each instant that the traveler sees both falling
 test "the cursor follows the clock" {
   tab = open_worked_example()
   tab.type("Time", "104")
+  expect number(tab, "#border .tile:last-of-type", "x") == 575.0
   expect shift(tab, "#border .cursor").x == 425.0
   tab.type("Time", "0")
   expect shift(tab, "#border .cursor").x == 0.0

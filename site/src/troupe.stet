@@ -78,7 +78,9 @@ view Perch(flyer: Flyer) {
   plank = course(wall, seat + Point(F64(flyer.facing) * 10.0, 0.0), 20.0, _ => :ochre)
   strut = course(wall + Point(0.0, 90.0), wall.toward(seat, 0.7), 14.0, _ => :ochre)
 
-  <g class="rigging"><Tilework patches={set_in_mortar(strut + plank)} joint={2.2}/></g>
+  <g class="rigging perch {flyer.name}">
+    <Tilework patches={set_in_mortar(strut + plank)} joint={2.2}/>
+  </g>
 }
 
 view Net() {
