@@ -1,5 +1,5 @@
 // Where everything is at one instant, and how one instant leads to the next.
-import ./physics { Body, grip_push, net_height, net_push, trapeze_push }
+import ./physics { Body, gravity, grip_push, net_height, net_push, trapeze_push }
 import ./rig { Flyer, Pair, Routine, pair, reach }
 import ./space { Vector }
 
@@ -31,6 +31,14 @@ pub fn Scene.sighting(self, viewer: Flyer) -> Vector {
 }
 
 pub fn Scene.next(self, routine: Routine) -> Scene {
+  // Only gravity acts on a flyer in the air, whatever their partner is doing.
+  claim every flyer: Flyer {
+    if @is_flying(flyer) {
+      result.place(flyer).x == @place(flyer).x + @bodies.of(flyer).velocity.x
+        and result.place(flyer).y == @place(flyer).y + @bodies.of(flyer).velocity.y - gravity
+    }
+  }
+
   // Each lets go on cue, and not before.
   claim every flyer: Flyer {
     if @supports.of(flyer) == :own_bar {
