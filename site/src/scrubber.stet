@@ -1,7 +1,7 @@
 import ./point { Frame, Point }
 import ./show
 
-data Grip { pointer: Int, time_before: F64 }
+data Grip { pointer: Int, time_before: F64, was_playing: Bool }
 
 // A drawing in which time can be dragged. It reports where the pointer is in the drawing's own
 // units: once to `on.grab` as it comes down, and to `on.pull` then and whenever it moves.
@@ -15,7 +15,7 @@ pub view Scrubber(frame: Frame, label: Str, children: view(), on.grab: Point, on
   fn grab(event: PointerEvent) {
     if event.button != 0 { return }
     if @grip is some(held) and held.pointer != event.id { return }
-    @grip = Grip { pointer: event.id, time_before: show.time }
+    @grip = Grip { pointer: event.id, time_before: show.time, was_playing: show.is_playing }
     on.grab(place_of(event))
     on.pull(place_of(event))
   }
@@ -24,6 +24,7 @@ pub view Scrubber(frame: Frame, label: Str, children: view(), on.grab: Point, on
   fn cancel(event: PointerEvent) {
     if @grip is some(held) and held.pointer == event.id {
       show.seek(held.time_before)
+      if held.was_playing { show.play() }
       @grip = none
     }
   }

@@ -85,3 +85,12 @@ test "close up, the flyers are twice the size and can still be dragged" {
   tab.point_at(mosaic("audience"), 22.6, -606.0)
   expect shows_the_middle_of_instant_110(tab)
 }
+
+test "a touch holds a performance still, and it plays on if the touch is canceled" {
+  tab = open_worked_example()
+  tab.click("From the top")
+  tab.finger_down(mosaic("border"), 490.0, 0.0)
+  expect tab.is_visible("Play")
+  tab.cancel_touch()
+  expect tab.is_visible("Pause")
+}
