@@ -1,0 +1,77 @@
+// The rules that hold only because of where the trapezes hang and how far the sliders go. They're
+// false of scenes in general, so they're tried on every routine in place of a proof.
+import /site/src/performance { Performance }
+import /site/src/rig { Flyer }
+import /site/src/scene { Scene }
+import /site/src/space { Vector, centimeter, meter }
+import /site/src/timeline { Timeline, border_width }
+
+pub type Rule =
+  | ropes_keep_their_length
+  | held_bars_stay_in_hand
+  | everyone_arrives
+  | nobody_nears_the_floor
+  | the_path_turns
+  | the_border_has_room
+
+pub fn broken_rules(performance: Performance) -> List<Rule> {
+  Rule.all.filter(rule => not rule.holds(performance))
+}
+
+fn Rule.holds(self, performance: Performance) -> Bool {
+  scenes = performance.scenes
+  last = scenes[performance.last_instant()]
+  match self {
+    :ropes_keep_their_length => always(scenes, rope_keeps_its_length)
+    :held_bars_stay_in_hand => always(scenes, held_bar_is_in_hand)
+    :everyone_arrives => Flyer.all.all(flyer => last.has_arrived(flyer))
+    :nobody_nears_the_floor => always(scenes, is_clear_of_the_floor)
+    :the_path_turns => path_turns(scenes)
+    :the_border_has_room => border_has_room(performance)
+  }
+}
+
+fn always(scenes: [Scene], holds: fn(Scene, Flyer) -> Bool) -> Bool {
+  scenes.all(scene => holds(scene, :galla) and holds(scene, :teo))
+}
+
+fn rope_keeps_its_length(scene: Scene, owner: Flyer) -> Bool {
+  rope = scene.bars.of(owner).at.minus(owner.pivot())
+  (rope.length() - owner.trapeze_length).abs() < centimeter / 10
+}
+
+// Arms give a little after a catch.
+fn held_bar_is_in_hand(scene: Scene, flyer: Flyer) -> Bool {
+  if not scene.holds_a_bar(flyer) { return true }
+
+  owner = if scene.supports.of(flyer) == :own_bar { flyer } else { flyer.partner() }
+  scene.bars.of(owner).at.minus(scene.place(flyer)).length() < meter
+}
+
+fn is_clear_of_the_floor(scene: Scene, flyer: Flyer) -> Bool {
+  scene.place(flyer).y > 80 * centimeter
+}
+
+// Where the line meets a held bar, the partner's path changes direction and not just pace.
+fn path_turns(scenes: [Scene]) -> Bool {
+  for i in 1..scenes.size - 1 {
+    is_beside_the_line = scenes[i - 1].both_fly() or scenes[i + 1].both_fly()
+    if not is_beside_the_line or not Flyer.all.any(flyer => scenes[i].holds_a_bar(flyer)) {
+      continue
+    }
+
+    step = scenes[i].sighting(:galla).minus(scenes[i - 1].sighting(:galla))
+    next_step = scenes[i + 1].sighting(:galla).minus(scenes[i].sighting(:galla))
+    if step.x * next_step.y == step.y * next_step.x { return false }
+  }
+
+  true
+}
+
+// Each end needs some room too, for dragging through the rest of the performance.
+fn border_has_room(performance: Performance) -> Bool {
+  timeline = Timeline(performance)
+  performance.shared_instants().all(instant => {
+    timeline.x_at(F64(instant)) >= 30.0 and timeline.x_at(F64(instant + 1)) <= border_width - 30.0
+  })
+}
