@@ -26,8 +26,9 @@ The brief leaves these open, so they're the page's own choices.
 - A flyer is a point at their middle, and swings as a pendulum. Their limbs are only drawn. The two
   pass side by side, so they can overlap in a picture, and don't collide.
 - A bar weighs next to nothing. Letting go checks it, and it swings on with a third of its speed.
-- A flyer catches the far bar as soon as it's within 90 cm, if their partner has left it. Their arms
-  then act as a damped spring. Otherwise they fall into the net, which is another.
+- A flyer catches the far bar as soon as it's within 90 cm, if their partner has left it, even at
+  that very instant. Their arms then act as a damped spring. Otherwise they fall into the net, which
+  is another.
 - Hands brush if they come within 12 cm while both are in flight. That's measured ten times an
   instant.
 - Slow motion runs at one speed throughout the shared flight, so a steady pace looks steady.
@@ -40,8 +41,9 @@ These hold for any step or performance that's worked out without a number overfl
 - While one is falling and the other holds a bar, that step changes at every instant.
 - Only gravity acts on a flyer in the air, and each instant of a performance is what the physics
   makes of the one before.
-- Each lets go on cue. Nobody catches a bar that's out of reach or that their partner is still on,
-  and nobody slips from the far bar. Whoever falls as low as the net counts as in it from then on.
+- Each lets go on cue. From the next instant, they catch the far bar as soon as it's free and within
+  90 cm, or are in the net as soon as they've fallen that low. Nobody does either any sooner, or
+  slips out afterward.
 - The list that the border is drawn from has exactly the instants when both are in flight.
 - The pass that's reported has the least of the measured gaps between their hands.
 - Changing one setting of a routine leaves the other three alone, and "both catch" is never met

@@ -1,7 +1,7 @@
 // Where everything is at one instant, and how one instant leads to the next.
 import ./physics { Body, gravity, grip_push, net_height, net_push, trapeze_push }
 import ./rig { Flyer, Pair, Routine, pair, reach }
-import ./space { Vector }
+import ./space { Vector, centimeter }
 
 // What has hold of a flyer from this instant to the next.
 pub type Support = own_bar | nothing | far_bar | net
@@ -51,18 +51,22 @@ pub fn Scene.next(self, routine: Routine) -> Scene {
     }
   }
 
-  // Nobody catches a bar that's out of reach, or that their partner is still on.
+  // Whoever is falling catches the far bar as soon as it's free and within reach. Nobody else does.
   claim every flyer: Flyer {
-    if @supports.of(flyer) != :far_bar and result.supports.of(flyer) == :far_bar {
-      result.bars.of(flyer.partner()).at.minus(result.place(flyer)).length() <= reach
-        and result.supports.of(flyer.partner()) != :own_bar
+    if @supports.of(flyer) != :far_bar {
+      (result.supports.of(flyer) == :far_bar)
+        == (@is_flying(flyer)
+          and result.place(flyer).y > net_height
+          and result.supports.of(flyer.partner()) != :own_bar
+          and is_within_reach(result.place(flyer), result.bars.of(flyer.partner()).at))
     }
   }
 
-  // Nobody who is falling gets past the net.
+  // Whoever falls as low as the net is in it. Nobody else is.
   claim every flyer: Flyer {
-    if @is_flying(flyer) and result.place(flyer).y <= net_height {
-      result.supports.of(flyer) == :net
+    if @supports.of(flyer) != :net {
+      (result.supports.of(flyer) == :net)
+        == (@is_flying(flyer) and result.place(flyer).y <= net_height)
     }
   }
 
@@ -77,6 +81,12 @@ pub fn Scene.next(self, routine: Routine) -> Scene {
   Scene { ..moved, supports: pair(flyer => moved.next_support(flyer, routine)) }
 }
 
+// Within 90 cm, leaving out any fraction of a micrometer.
+spec fn is_within_reach(flyer: Vector, bar: Vector) -> Bool {
+  (across, up, too_far) = (bar.x - flyer.x, bar.y - flyer.y, 90 * centimeter + 1)
+  across * across + up * up < too_far * too_far
+}
+
 fn Scene.push_on(self, flyer: Flyer) -> Vector {
   body = @bodies.of(flyer)
   match @supports.of(flyer) {
@@ -89,18 +99,25 @@ fn Scene.push_on(self, flyer: Flyer) -> Vector {
 
 fn Scene.next_support(self, flyer: Flyer, routine: Routine) -> Support {
   match @supports.of(flyer) {
-    :own_bar if @instant >= routine.of(flyer).release => :nothing
+    :own_bar if @has_let_go(flyer, routine) => :nothing
     :nothing if @place(flyer).y <= net_height => :net
-    :nothing if @can_catch(flyer) => :far_bar
+    :nothing if @can_catch(flyer, routine) => :far_bar
     else => @supports.of(flyer)
   }
 }
 
-fn Scene.can_catch(self, flyer: Flyer) -> Bool {
-  @supports.of(flyer.partner()) != :own_bar and @distance_to_far_bar(flyer) <= reach
+// The supports are still those of the instant before, so they don't show a cue that has just come.
+fn Scene.has_let_go(self, flyer: Flyer, routine: Routine) -> Bool {
+  @supports.of(flyer) != :own_bar or @instant >= routine.of(flyer).release
+}
+
+fn Scene.can_catch(self, flyer: Flyer, routine: Routine) -> Bool {
+  @has_let_go(flyer.partner(), routine) and @distance_to_far_bar(flyer) <= reach
 }
 
 pub fn Scene.distance_to_far_bar(self, flyer: Flyer) -> Int {
+  claim (result <= reach) == is_within_reach(@place(flyer), @bars.of(flyer.partner()).at)
+
   @bars.of(flyer.partner()).at.minus(@place(flyer)).length()
 }
 

@@ -27,3 +27,12 @@ test "no rope stretches, and a bar that's held stays within reach" (routine: Rou
     }
   }
 }
+
+// By the next instant she'd be out of reach.
+test "a bar can be caught at the very instant that it's let go" {
+  routine = routine_of((95, 97), (94, 125))
+  waiting = scene_at(routine, 124)
+  expect waiting.distance_to_far_bar(:galla) < 90 * centimeter
+  expect waiting.supports == Pair { galla: :nothing, teo: :own_bar }
+  expect scene_at(routine, 125).supports == Pair { galla: :far_bar, teo: :nothing }
+}

@@ -9,6 +9,7 @@ import /site/src/timeline { Timeline, border_width }
 pub type Rule =
   | ropes_keep_their_length
   | held_bars_stay_in_hand
+  | nobody_passes_a_free_bar
   | everyone_arrives
   | nobody_nears_the_floor
   | the_path_turns
@@ -24,6 +25,7 @@ fn Rule.holds(self, performance: Performance) -> Bool {
   match self {
     :ropes_keep_their_length => always(scenes, rope_keeps_its_length)
     :held_bars_stay_in_hand => always(scenes, held_bar_is_in_hand)
+    :nobody_passes_a_free_bar => always(scenes, takes_a_free_bar)
     :everyone_arrives => Flyer.all.all(flyer => last.has_arrived(flyer))
     :nobody_nears_the_floor => always(scenes, is_clear_of_the_floor)
     :the_path_turns => path_turns(scenes)
@@ -46,6 +48,13 @@ fn held_bar_is_in_hand(scene: Scene, flyer: Flyer) -> Bool {
 
   owner = if scene.supports.of(flyer) == :own_bar { flyer } else { flyer.partner() }
   scene.bars.of(owner).at.minus(scene.place(flyer)).length() < meter
+}
+
+// The claim on Scene.next leaves out the instant when the flyer lets go, and this doesn't.
+fn takes_a_free_bar(scene: Scene, flyer: Flyer) -> Bool {
+  if not scene.is_flying(flyer) or scene.supports.of(flyer.partner()) == :own_bar { return true }
+
+  scene.bars.of(flyer.partner()).at.minus(scene.place(flyer)).length() > 90 * centimeter
 }
 
 fn is_clear_of_the_floor(scene: Scene, flyer: Flyer) -> Bool {
