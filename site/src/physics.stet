@@ -45,6 +45,12 @@ pub fn grip_push(flyer: Body, pivot: Vector, full_stretch: Int) -> Vector {
 
 // The net is a damped spring that can only push up, and it drags on whoever slides along it.
 pub fn net_push(flyer: Body) -> Vector {
+  claim if flyer.at.y > net_height { result == Vector {} }
+  claim result.y >= 0
+
+  // It never speeds a slide up, or turns it round.
+  claim min(0, flyer.velocity.x) <= flyer.velocity.x + result.x <= max(0, flyer.velocity.x)
+
   depth = net_height - flyer.at.y
   if depth < 0 { return Vector {} }
 

@@ -40,3 +40,18 @@ test "the net stops a fall from any height well above the floor, at under 10 g" 
 
   expect (body.at.y - 175 * centimeter).abs() < centimeter
 }
+
+// No perch is as high as 10 m, so nobody can be going faster than a swing from there makes them.
+test "the net stops a flyer who is flung sideways from any height, at under 10 g" {
+  height = each(21..=100) * 10 * centimeter
+  speed = (2 * gravity * (10 * meter - height)).isqrt()
+  var body = Body { at: Vector { y: height }, velocity: Vector { x: each(-1, 1) * speed } }
+  for _ in 0..250 {
+    push = net_push(body)
+    body = body.stepped(push)
+    expect push.length() < 10 * gravity and body.at.y > 50 * centimeter
+  }
+
+  expect (body.at.y - 175 * centimeter).abs() < centimeter
+  expect body.velocity.length() * instants_per_second < centimeter
+}

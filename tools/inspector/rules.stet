@@ -1,9 +1,10 @@
 // The rules that hold only because of where the trapezes hang and how far the sliders go. They're
 // false of scenes in general, so they're tried on every routine in place of a proof.
 import /site/src/performance { Performance }
+import /site/src/physics { gravity }
 import /site/src/rig { Flyer }
 import /site/src/scene { Scene }
-import /site/src/space { Vector, centimeter, meter }
+import /site/src/space { Vector, centimeter, instants_per_second, meter }
 import /site/src/timeline { Timeline, border_width }
 
 pub type Rule =
@@ -12,6 +13,9 @@ pub type Rule =
   | nobody_passes_a_free_bar
   | everyone_arrives
   | nobody_nears_the_floor
+  | the_net_is_soft
+  | the_net_keeps_a_miss
+  | a_miss_comes_to_rest
   | the_path_turns
   | the_border_has_room
 
@@ -28,6 +32,10 @@ fn Rule.holds(self, performance: Performance) -> Bool {
     :nobody_passes_a_free_bar => always(scenes, takes_a_free_bar)
     :everyone_arrives => Flyer.all.all(flyer => last.has_arrived(flyer))
     :nobody_nears_the_floor => always(scenes, is_clear_of_the_floor)
+    :the_net_is_soft => net_is_soft(scenes)
+    :the_net_keeps_a_miss => always(scenes, is_kept_by_the_net)
+    :a_miss_comes_to_rest =>
+      Flyer.all.all(flyer => performance.catches(flyer) or is_resting(last, flyer))
     :the_path_turns => path_turns(scenes)
     :the_border_has_room => border_has_room(performance)
   }
@@ -59,6 +67,29 @@ fn takes_a_free_bar(scene: Scene, flyer: Flyer) -> Bool {
 
 fn is_clear_of_the_floor(scene: Scene, flyer: Flyer) -> Bool {
   scene.place(flyer).y > 80 * centimeter
+}
+
+// The push is read from how the flyer moves, as all of the change that gravity doesn't explain.
+fn net_is_soft(scenes: [Scene]) -> Bool {
+  always(scenes[1..scenes.size - 1], (scene, flyer) => {
+    if scene.supports.of(flyer) != :net { return true }
+
+    step = scene.place(flyer).minus(scenes[scene.instant - 1].place(flyer))
+    next_step = scenes[scene.instant + 1].place(flyer).minus(scene.place(flyer))
+    next_step.minus(step).plus(Vector { y: gravity }).length() < 9 * gravity
+  })
+}
+
+// Nobody bounces out, or slides to the end.
+fn is_kept_by_the_net(scene: Scene, flyer: Flyer) -> Bool {
+  at = scene.place(flyer)
+  scene.supports.of(flyer) != :net or (at.y <= 2 * meter and at.x.abs() < 11 * meter)
+}
+
+fn is_resting(scene: Scene, flyer: Flyer) -> Bool {
+  body = scene.bodies.of(flyer)
+  (body.at.y - 175 * centimeter).abs() < 3 * centimeter
+    and body.velocity.length() * instants_per_second < meter / 2
 }
 
 // Where the line meets a held bar, the partner's path changes direction and not just pace.

@@ -8,3 +8,12 @@ test "the longest border has 88 tiles, and room for them" {
   performance = Performance(routine_of((95, 108), (94, 108)))
   expect performance.shared_instants().size == 88 and border_has_room(performance)
 }
+
+test "the hardest landing, the fastest slide and the farthest one break no rule" {
+  routine = each(
+    routine_of((75, 75), (95, 123)),
+    routine_of((75, 75), (95, 75)),
+    routine_of((95, 122), (95, 97)),
+  )
+  expect Performance(routine).catch_count() < 2 and broken_rules(Performance(routine)).is_empty()
+}
