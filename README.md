@@ -27,8 +27,8 @@ The brief leaves these open, so they're the page's own choices.
   pass side by side, so they can overlap in a picture, and don't collide.
 - A bar weighs next to nothing. Letting go checks it, and it swings on with a third of its speed.
 - A flyer catches the far bar as soon as it's within 90 cm, if their partner has left it, even at
-  that very instant. Their arms then act as a damped spring. Otherwise they fall into the net, which
-  is another.
+  that very instant. Their arms then act as a damped spring, which gives way at 10 g. Otherwise they
+  fall into the net, which is another damped spring.
 - Hands brush if they come within 12 cm while both are in flight. That's measured ten times an
   instant.
 - Slow motion runs at one speed throughout the shared flight, so a steady pace looks steady.

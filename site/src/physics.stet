@@ -5,8 +5,9 @@ import ./space { Vector, centimeter, instants_per_second, meter }
 pub const gravity = 981 * centimeter / (instants_per_second * instants_per_second)
 pub const net_height = 2 * meter
 
-// Limbs that hold a bar are never quite limp.
+// Limbs that hold a bar are never quite limp, and they give way before a jolt does harm.
 const lightest_grip = gravity / 20
+const strongest_grip = 10 * gravity
 
 // A flyer who is lying still is this far below the net's rim.
 const net_sag = 25 * centimeter
@@ -35,11 +36,18 @@ pub fn trapeze_push(bar: Body, pivot: Vector, radius: Int) -> Vector {
 pub fn grip_push(flyer: Body, pivot: Vector, full_stretch: Int) -> Vector {
   claim result != Vector {}
 
+  // It acts along the ropes, and never at more than 10 g. Nobody comes within a meter of a pivot.
+  spec across = pivot.x - flyer.at.x
+  spec up = pivot.y - flyer.at.y
+  claim (result.x * up - result.y * across).abs() <= across.abs() + up.abs()
+  claim if up >= meter { result.length() <= 10 * gravity }
+
   radius = flyer.at.minus(pivot).length()
   outward_speed = radius - flyer.at.minus(flyer.velocity).minus(pivot).length()
   next_radius = radius + outward_speed * 2 / 3 + (full_stretch - radius) / 30
-  needed = tension(flyer, pivot, next_radius)
+  needed = tension(flyer, pivot, next_radius).clamp(-strongest_grip, strongest_grip)
   strength = if needed.abs() < lightest_grip { lightest_grip } else { needed }
+  prove pivot.minus(flyer.at).length() >= up
   pivot.minus(flyer.at).with_length(strength)
 }
 
@@ -47,6 +55,11 @@ pub fn grip_push(flyer: Body, pivot: Vector, full_stretch: Int) -> Vector {
 pub fn net_push(flyer: Body) -> Vector {
   claim if flyer.at.y > net_height { result == Vector {} }
   claim result.y >= 0
+
+  // It bears the whole weight of anyone who is still sinking 25 cm down.
+  claim if flyer.at.y <= net_height - 25 * centimeter and flyer.velocity.y <= 0 {
+    result.y >= gravity
+  }
 
   // It never speeds a slide up, or turns it round.
   claim min(0, flyer.velocity.x) <= flyer.velocity.x + result.x <= max(0, flyer.velocity.x)

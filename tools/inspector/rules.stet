@@ -3,7 +3,7 @@
 import /site/src/performance { Performance }
 import /site/src/physics { gravity }
 import /site/src/rig { Flyer }
-import /site/src/scene { Scene }
+import /site/src/scene { Scene, Support }
 import /site/src/space { Vector, centimeter, instants_per_second, meter }
 import /site/src/timeline { Timeline, border_width }
 
@@ -13,7 +13,7 @@ pub type Rule =
   | nobody_passes_a_free_bar
   | everyone_arrives
   | nobody_nears_the_floor
-  | the_net_is_soft
+  | nobody_is_jolted
   | the_net_keeps_a_miss
   | a_miss_comes_to_rest
   | the_path_turns
@@ -32,7 +32,7 @@ fn Rule.holds(self, performance: Performance) -> Bool {
     :nobody_passes_a_free_bar => always(scenes, takes_a_free_bar)
     :everyone_arrives => Flyer.all.all(flyer => last.has_arrived(flyer))
     :nobody_nears_the_floor => always(scenes, is_clear_of_the_floor)
-    :the_net_is_soft => net_is_soft(scenes)
+    :nobody_is_jolted => nobody_is_jolted(scenes)
     :the_net_keeps_a_miss => always(scenes, is_kept_by_the_net)
     :a_miss_comes_to_rest =>
       Flyer.all.all(flyer => performance.catches(flyer) or is_resting(last, flyer))
@@ -70,14 +70,20 @@ fn is_clear_of_the_floor(scene: Scene, flyer: Flyer) -> Bool {
 }
 
 // The push is read from how the flyer moves, as all of the change that gravity doesn't explain.
-fn net_is_soft(scenes: [Scene]) -> Bool {
+fn nobody_is_jolted(scenes: [Scene]) -> Bool {
   always(scenes[1..scenes.size - 1], (scene, flyer) => {
-    if scene.supports.of(flyer) != :net { return true }
-
     step = scene.place(flyer).minus(scenes[scene.instant - 1].place(flyer))
     next_step = scenes[scene.instant + 1].place(flyer).minus(scene.place(flyer))
-    next_step.minus(step).plus(Vector { y: gravity }).length() < 9 * gravity
+    next_step.minus(step).plus(Vector { y: gravity }).length()
+      <= most_gs(scene.supports.of(flyer)) * gravity
   })
+}
+
+table most_gs(support: Support) -> Int {
+  :own_bar => 3
+  :nothing => 0
+  :far_bar => 10
+  :net     => 9
 }
 
 // Nobody bounces out, or slides to the end.

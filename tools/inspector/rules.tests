@@ -17,3 +17,8 @@ test "the hardest landing, the fastest slide and the farthest one break no rule"
   )
   expect Performance(routine).catch_count() < 2 and broken_rules(Performance(routine)).is_empty()
 }
+
+test "catches that would reach 17.5 g and 18.3 g are held to 10" {
+  performance = Performance(each(routine_of((94, 95), (91, 101)), routine_of((95, 95), (86, 103))))
+  expect performance.catch_count() > 0 and broken_rules(performance).is_empty()
+}
