@@ -1,5 +1,6 @@
 import ./rig { routine_of, usual_routine }
 import ./space { meter }
+import ./story { captions }
 
 // A textbook pendulum and then a textbook parabola, in meters and seconds. It shares no code with
 // the page's physics.
@@ -74,4 +75,35 @@ test "if Galla lands before Teo lets go, they share no instant and never pass" {
   performance = Performance(routine_of((75, 75), (75, 125)))
   expect performance.catch_count() == 0
   expect performance.shared_instants().is_empty() and performance.closest_pass() is none
+}
+
+// How far the path that Galla sees strays from the line through its places at these two instants.
+fn bow(performance: Performance, from: Int, to: Int) -> Int {
+  start = performance.scenes[from].sighting(:galla)
+  chord = performance.scenes[to].sighting(:galla).minus(start)
+  strays = performance.scenes[from..to].map(scene => {
+    seen = scene.sighting(:galla).minus(start)
+    (chord.x * seen.y - chord.y * seen.x).abs() / chord.length()
+  })
+
+  strays.max() else panic("there's no path")
+}
+
+// A turn of a micrometer would pass the test of turning, and nobody would see it.
+test "the bends are large enough to see, in the usual routine and each caption's answer" {
+  answers = captions.filter_map(caption => caption.challenge?.answer)
+  routine = each(answers + [usual_routine])
+  performance = Performance(routine)
+  start = performance.second_release()
+  end = start + performance.shared_instants().size
+  expect bow(performance, start, end) == 0
+
+  // Half a second more, at either end of the line.
+  expect bow(performance, start - 25, end) > 10 * centimeter
+  expect bow(performance, start, end + 25) > 5 * centimeter
+
+  // While both are on their own bars, and once both have arrived.
+  expect bow(performance, 0, min(routine.galla.release, routine.teo.release)) > 9 * centimeter
+  expect bow(performance, performance.last_instant() - 55, performance.last_instant())
+    > 15 * centimeter
 }

@@ -1,6 +1,8 @@
 // How one body moves under gravity, a trapeze and the net. Nothing here knows that there are two
 // flyers, so nothing here can arrange for one to see the other move in a straight line.
-import ./space { Vector, centimeter, instants_per_second, meter }
+import ./space { Vector, centimeter, instants_per_second, meter, square }
+
+part proofs/physics
 
 pub const gravity = 981 * centimeter / (instants_per_second * instants_per_second)
 pub const net_height = 2 * meter
@@ -36,19 +38,28 @@ pub fn trapeze_push(bar: Body, pivot: Vector, radius: Int) -> Vector {
 pub fn grip_push(flyer: Body, pivot: Vector, full_stretch: Int) -> Vector {
   claim result != Vector {}
 
-  // It acts along the ropes, and never at more than 10 g. Nobody comes within a meter of a pivot.
-  spec across = pivot.x - flyer.at.x
-  spec up = pivot.y - flyer.at.y
-  claim (result.x * up - result.y * across).abs() <= across.abs() + up.abs()
-  claim if up >= meter { result.length() <= 10 * gravity }
+  // It acts along the ropes, firmly enough that rounding can't hide which way they lean.
+  claim is_firmly_along(result, pivot.x - flyer.at.x, pivot.y - flyer.at.y)
+
+  // Nobody who hangs a meter or more below the pivot is jolted.
+  claim if flyer.at.y <= pivot.y - meter { result.length() <= 10 * gravity }
 
   radius = flyer.at.minus(pivot).length()
   outward_speed = radius - flyer.at.minus(flyer.velocity).minus(pivot).length()
   next_radius = radius + outward_speed * 2 / 3 + (full_stretch - radius) / 30
   needed = tension(flyer, pivot, next_radius).clamp(-strongest_grip, strongest_grip)
   strength = if needed.abs() < lightest_grip { lightest_grip } else { needed }
-  prove pivot.minus(flyer.at).length() >= up
+  prove pivot.minus(flyer.at).length() >= pivot.y - flyer.at.y
   pivot.minus(flyer.at).with_length(strength)
+}
+
+spec fn is_firmly_along(push: Vector, x: Int, y: Int) -> Bool {
+  push.x.abs() + push.y.abs() >= 160 and (push.x * y - push.y * x).abs() <= x.abs() + y.abs()
+}
+
+// The sine of the angle between them is at most 1/40, which makes it under 1.5°.
+pub spec fn are_nearly_parallel(a: Vector, b: Vector) -> Bool {
+  square(40 * (a.x * b.y - a.y * b.x)) <= (square(a.x) + square(a.y)) * (square(b.x) + square(b.y))
 }
 
 // The net is a damped spring that can only push up, and it drags on whoever slides along it.

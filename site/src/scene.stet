@@ -1,5 +1,7 @@
 // Where everything is at one instant, and how one instant leads to the next.
-import ./physics { Body, gravity, grip_push, net_height, net_push, trapeze_push }
+import ./physics {
+  Body, are_nearly_parallel, gravity, grip_push, net_height, net_push, trapeze_push,
+}
 import ./rig { Flyer, Pair, Routine, pair, reach }
 import ./space { Vector, centimeter }
 
@@ -161,6 +163,37 @@ pub proof fn the_line_is_straight_until_one_holds_a_bar(
   claim every holder: Flyer {
     if now.holds_a_bar(holder) and now.is_flying(holder.partner()) { not is_steady }
   }
+}
+
+// If both hold a bar, the step changes too, unless their ropes happen to be parallel.
+pub proof fn the_step_changes_while_both_hold_a_bar(
+  before: Scene,
+  routine: Routine,
+  viewer: Flyer,
+) {
+  spec now = before.next(routine)
+  spec after = now.next(routine)
+  spec both_hold = now.holds_a_bar(:galla) and now.holds_a_bar(:teo)
+  spec is_steady = is_halfway(before.sighting(viewer), now.sighting(viewer), after.sighting(viewer))
+  claim if both_hold and is_steady { are_nearly_parallel(rope(now, :galla), rope(now, :teo)) }
+
+  if both_hold and is_steady {
+    moves_by_its_push(before, routine)
+    moves_by_its_push(now, routine)
+    prove now.push_on(:galla) == now.push_on(:teo)
+    physics.only_parallel_ropes_push_alike(now.push_on(:galla), rope(now, :galla), rope(now, :teo))
+  }
+}
+
+proof fn moves_by_its_push(scene: Scene, routine: Routine) {
+  claim scene.next(routine).bodies.galla == scene.bodies.galla.stepped(scene.push_on(:galla))
+  claim scene.next(routine).bodies.teo == scene.bodies.teo.stepped(scene.push_on(:teo))
+}
+
+// From a flyer to the pivot of the bar that they hold.
+spec fn rope(scene: Scene, holder: Flyer) -> Vector {
+  owner = if scene.supports.of(holder) == :own_bar { holder } else { holder.partner() }
+  owner.pivot().minus(scene.place(holder))
 }
 
 spec fn is_halfway(from: Vector, middle: Vector, to: Vector) -> Bool {

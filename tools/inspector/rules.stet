@@ -98,14 +98,10 @@ fn is_resting(scene: Scene, flyer: Flyer) -> Bool {
     and body.velocity.length() * instants_per_second < meter / 2
 }
 
-// Where the line meets a held bar, the partner's path changes direction and not just pace.
+// Whenever one or both hold a bar, the partner's path changes direction and not just pace.
 fn path_turns(scenes: [Scene]) -> Bool {
   for i in 1..scenes.size - 1 {
-    is_beside_the_line = scenes[i - 1].both_fly() or scenes[i + 1].both_fly()
-    if not is_beside_the_line or not Flyer.all.any(flyer => scenes[i].holds_a_bar(flyer)) {
-      continue
-    }
-
+    if not Flyer.all.any(flyer => scenes[i].holds_a_bar(flyer)) { continue }
     step = scenes[i].sighting(:galla).minus(scenes[i - 1].sighting(:galla))
     next_step = scenes[i + 1].sighting(:galla).minus(scenes[i].sighting(:galla))
     if step.x * next_step.y == step.y * next_step.x { return false }
