@@ -25,7 +25,11 @@ The brief leaves these open, so they're the page's own choices.
   air. It moves each flyer by the forces on that flyer alone, and never aims for a line.
 - A flyer is a point at their middle, and swings as a pendulum. Their limbs are only drawn. The two
   pass side by side, so they can overlap in a picture, and don't collide.
-- A bar weighs next to nothing. Letting go checks it, and it swings on with a third of its speed.
+- A bar weighs next to nothing, and its ropes are rigid. A held bar isn't quite in line with its
+  flyer, whose limbs are slow to turn. At each instant it keeps 4/5 of its offset from them, and goes
+  to the nearest point that its ropes allow. So their own bar runs up to 10 cm ahead of them, which
+  can decide their partner's catch.
+- Letting go checks a bar, and it swings on with a third of its speed.
 - A flyer catches the far bar as soon as it's within 90 cm, if their partner has left it, even at
   that very instant. Their arms then act as a damped spring, which gives way at 10 g. Otherwise they
   fall into the net, which is another damped spring.

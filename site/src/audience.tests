@@ -29,7 +29,7 @@ test "each arc is laid where its flyer goes, and is lit as far as the clock" {
 }
 
 // Galla starts 6.08 m left of her pivot and 1.2 m below it, and the bar is 5.3 / 6.2 of the way.
-test "a bar hangs between its pivot and its flyer" {
+test "on the perch, a bar hangs between its pivot and its flyer" {
   tab = open_worked_example()
   tab.type("Time", "0")
   bar = "#audience .trapeze.galla circle"

@@ -123,8 +123,9 @@ pub fn Scene.distance_to_far_bar(self, flyer: Flyer) -> Int {
   @bars.of(flyer.partner()).at.minus(@place(flyer)).length()
 }
 
-// A bar weighs next to nothing, so it goes wherever its holder goes. Letting go checks it, and it
-// swings on with a third of its speed.
+// A bar weighs next to nothing, so it goes wherever its holder goes. Their limbs are slow to turn,
+// which leaves it ahead of them in a fast swing. Letting go checks it, and it swings on with a
+// third of its speed.
 fn Scene.next_bar(self, owner: Flyer, next_bodies: Pair<Body>, routine: Routine) -> Body {
   var bar = @bars.of(owner)
   if @holder(owner) is some(holder) {

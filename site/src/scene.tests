@@ -1,4 +1,4 @@
-import ./rig { routine_of }
+import ./rig { routine_of, usual_routine }
 import ./space { centimeter }
 
 fn scene_at(routine: Routine, instant: Int) -> Scene {
@@ -35,4 +35,10 @@ test "a bar can be caught at the very instant that it's let go" {
   expect waiting.distance_to_far_bar(:galla) < 90 * centimeter
   expect waiting.supports == Pair { galla: :nothing, teo: :own_bar }
   expect scene_at(routine, 125).supports == Pair { galla: :far_bar, teo: :nothing }
+}
+
+test "at the bottom of her swing, Galla's bar is 10 cm ahead of the line from its pivot to her" {
+  scene = scene_at(usual_routine, 75)
+  lead = scene.bars.galla.at.minus(on_bar_circle(:galla, scene.place(:galla)))
+  expect 95 <= lead.x * 10 / centimeter < 105
 }

@@ -3,9 +3,10 @@ import parallel
 import /site/src/address { write_routine }
 import /site/src/performance { Performance }
 import /site/src/rig {
-  Pair, Part, Routine, earliest_release, highest_perch, latest_release, lowest_perch,
+  Pair, Part, Routine, earliest_release, highest_perch, latest_release, lowest_perch, pair,
 }
 import ./rules { Rule, broken_rules }
+import ./textbook { solo }
 
 data Breach { rule: Rule, routine: Routine }
 
@@ -18,21 +19,29 @@ fn every_part() -> List<Part> {
   parts
 }
 
-fn breaches_in(routine: Routine) -> List<Breach> {
-  broken_rules(Performance(routine)).map(rule => Breach { rule, routine })
+// A solo doesn't depend on the partner, so each is only worked out once.
+fn breaches_among(parts: [Part]) -> List<Breach> {
+  solos = pair(flyer => parts.map(part => solo(flyer, part)))
+  by_routine = parallel.filled_by(parts.size * parts.size, number => {
+    (hers, his) = (number / parts.size, number % parts.size)
+    routine = Pair { galla: parts[hers], teo: parts[his] }
+    expected = Pair { galla: solos.galla[hers][..], teo: solos.teo[his][..] }
+    broken_rules(Performance(routine), expected).map(rule => Breach { rule, routine })
+  })
+
+  by_routine.flat_map(breaches => breaches)
 }
 
 fn main() -> u8 {
   parts = every_part()
-  routines = parts.flat_map(galla => parts.map(teo => Pair { galla, teo }))
-  breaches = parallel.map(routines, breaches_in).flat_map(found => found)
+  breaches = breaches_among(parts)
   for rule in Rule.all {
     first = breaches.first_where(breach => breach.rule == rule) else continue
     count = breaches.count(breach => breach.rule == rule).with_noun("routine", "routines")
     Console.print("{rule.name} is broken by {count}, such as {write_routine(first.routine)}.")
   }
 
-  Console.print("Played {routines.size.with_commas()} routines.")
+  Console.print("Played {(parts.size * parts.size).with_commas()} routines.")
   if breaches.is_empty() { 0 } else { 1 }
 }
 

@@ -2,10 +2,15 @@
 // false of scenes in general, so they're tried on every routine in place of a proof.
 import /site/src/performance { Performance }
 import /site/src/physics { gravity }
-import /site/src/rig { Flyer }
+import /site/src/rig { Flyer, Pair }
 import /site/src/scene { Scene, Support }
 import /site/src/space { Vector, centimeter, instants_per_second, meter }
 import /site/src/timeline { Timeline, border_width }
+import ./textbook { Snapshot, Spot, catch_instant, reach }
+
+// How far the page may be from the textbook, in meters. By the end of a long flight, moving in
+// whole instants has cost it up to 3.8 mm, and counting in whole micrometers another 1.4.
+const tolerance = 0.006
 
 pub type Rule =
   | ropes_keep_their_length
@@ -18,12 +23,15 @@ pub type Rule =
   | a_miss_comes_to_rest
   | the_path_turns
   | the_border_has_room
+  | flyers_follow_the_textbook
+  | bars_follow_the_textbook
+  | catches_follow_the_textbook
 
-pub fn broken_rules(performance: Performance) -> List<Rule> {
-  Rule.all.filter(rule => not rule.holds(performance))
+pub fn broken_rules(performance: Performance, solos: Pair<[Snapshot]>) -> List<Rule> {
+  Rule.all.filter(rule => not rule.holds(performance, solos))
 }
 
-fn Rule.holds(self, performance: Performance) -> Bool {
+fn Rule.holds(self, performance: Performance, solos: Pair<[Snapshot]>) -> Bool {
   scenes = performance.scenes
   last = scenes[performance.last_instant()]
   match self {
@@ -38,6 +46,14 @@ fn Rule.holds(self, performance: Performance) -> Bool {
       Flyer.all.all(flyer => performance.catches(flyer) or is_resting(last, flyer))
     :the_path_turns => path_turns(scenes)
     :the_border_has_room => border_has_room(performance)
+    :flyers_follow_the_textbook => always(scenes, (scene, flyer) => {
+      scene.has_arrived(flyer) or is_at(scene.place(flyer), solos.of(flyer)[scene.instant].flyer)
+    })
+    :bars_follow_the_textbook => always(scenes, (scene, owner) => {
+      is_caught = scene.supports.of(owner.partner()) == :far_bar
+      is_caught or is_at(scene.bars.of(owner).at, solos.of(owner)[scene.instant].bar)
+    })
+    :catches_follow_the_textbook => Flyer.all.all(flyer => catch_agrees(scenes, flyer, solos))
   }
 }
 
@@ -116,4 +132,18 @@ fn border_has_room(performance: Performance) -> Bool {
   performance.shared_instants().all(instant => {
     timeline.x_at(F64(instant)) >= 30.0 and timeline.x_at(F64(instant + 1)) <= border_width - 30.0
   })
+}
+
+fn is_at(place: Vector, spot: Spot) -> Bool {
+  spot.is_within(tolerance, Spot { x: F64(place.x) / 1e6, y: F64(place.y) / 1e6 })
+}
+
+// The catch comes no sooner than it would with slightly longer arms, and no later than with
+// slightly shorter ones. A miss counts as later than any catch.
+fn catch_agrees(scenes: [Scene], flyer: Flyer, solos: Pair<[Snapshot]>) -> Bool {
+  (own, partners, miss) = (solos.of(flyer), solos.of(flyer.partner()), Int.max_value())
+  soonest = catch_instant(own, partners, reach + tolerance) else miss
+  latest = catch_instant(own, partners, reach - tolerance) else miss
+  caught = scenes.find_where(scene => scene.supports.of(flyer) == :far_bar) else miss
+  soonest <= caught <= latest
 }

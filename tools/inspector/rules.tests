@@ -1,7 +1,15 @@
 import /site/src/rig { Routine, routine_of }
+import ./textbook { solo }
+
+fn judged_against(played: Routine, expected: Routine) -> List<Rule> {
+  (galla, teo) = (solo(:galla, expected.galla), solo(:teo, expected.teo))
+  broken_rules(Performance(played), Pair { galla: galla[..], teo: teo[..] })
+}
+
+fn broken_by(routine: Routine) -> List<Rule> { judged_against(routine, routine) }
 
 test "a generated routine breaks no rule" (routine: Routine) {
-  expect broken_rules(Performance(routine)).is_empty()
+  expect broken_by(routine).is_empty()
 }
 
 test "the longest border has 88 tiles, and room for them" {
@@ -15,10 +23,21 @@ test "the hardest landing, the fastest slide and the farthest one break no rule"
     routine_of((75, 75), (95, 75)),
     routine_of((95, 122), (95, 97)),
   )
-  expect Performance(routine).catch_count() < 2 and broken_rules(Performance(routine)).is_empty()
+  expect Performance(routine).catch_count() < 2 and broken_by(routine).is_empty()
 }
 
 test "catches that would reach 17.5 g and 18.3 g are held to 10" {
   performance = Performance(each(routine_of((94, 95), (91, 101)), routine_of((95, 95), (86, 103))))
-  expect performance.catch_count() > 0 and broken_rules(performance).is_empty()
+  expect performance.catch_count() > 0 and broken_by(performance.routine).is_empty()
+}
+
+test "the textbook notices a cue that's one instant late" {
+  broken = judged_against(routine_of((95, 99), (86, 100)), routine_of((95, 98), (86, 100)))
+  expect broken
+    == [:flyers_follow_the_textbook, :bars_follow_the_textbook, :catches_follow_the_textbook]
+}
+
+test "Galla makes a catch that she'd miss if a held bar stayed in line with its flyer" {
+  routine = routine_of((94, 98), (82, 110))
+  expect Performance(routine).catches(:galla) and broken_by(routine).is_empty()
 }
