@@ -16,6 +16,22 @@ pub type Performance { pub readonly routine: Routine, pub readonly scenes: List<
   // Nothing is staged. Each scene is what the physics makes of the one before.
   claim @scenes.size >= 1 and @scenes[0] == opening_scene(@routine)
   claim every i in 1..@scenes.size { @scenes[i] == @scenes[i - 1].next(@routine) }
+  // Each is on their own bar until their cue, and never again.
+  claim every i, scene in @scenes {
+    scene.instant == i and every flyer: Flyer {
+      (scene.supports.of(flyer) == :own_bar) == (i < @routine.of(flyer).release)
+    }
+  }
+  // A catch or a landing lasts to the end.
+  claim every later in 0..@scenes.size {
+    every i in 0..later {
+      every flyer: Flyer {
+        if @scenes[i].has_arrived(flyer) {
+          @scenes[later].supports.of(flyer) == @scenes[i].supports.of(flyer)
+        }
+      }
+    }
+  }
 
 pub fn Performance.new(routine: Routine) -> Performance {
   claim result.routine == routine
@@ -35,6 +51,11 @@ pub fn Performance.last_instant(self) -> Int { @scenes.size - 1 }
 pub fn Performance.second_release(self) -> Int { max(@routine.galla.release, @routine.teo.release) }
 
 pub fn Performance.catches(self, flyer: Flyer) -> Bool {
+  claim result == any scene in @scenes { scene.supports.of(flyer) == :far_bar }
+  claim if result {
+    every scene in @scenes { scene.supports.of(flyer) != :net }
+  }
+
   @scenes[@last_instant()].supports.of(flyer) == :far_bar
 }
 
@@ -45,6 +66,9 @@ pub fn Performance.shared_instants(self) -> List<Int> {
   claim result == range_list(0, @scenes.size).filter(instant => {
     @scenes[instant].supports.galla == :nothing and @scenes[instant].supports.teo == :nothing
   })
+
+  // They follow one another from the second cue, which the border and slow motion both rely on.
+  claim every i, instant in result { instant == @second_release() + i }
 
   var shared = List<Int>()
   for instant, scene in @scenes {
