@@ -38,10 +38,20 @@ pub type Catchers = both | galla | teo | neither
 
 // Who would reach the far bar at each setting of one dial, from the lowest, if no other were moved.
 pub fn Dial.forecast(self, routine: Routine, flyer: Flyer) -> List<Catchers> {
+  claim result.size == @high - @low + 1
+  claim every notch, mark in result {
+    tells_the_truth(mark, Performance(@turned(routine, flyer, @low + notch)))
+  }
+
   List.filled_by(@high - @low + 1, notch => {
     performance = Performance(@turned(routine, flyer, @low + notch))
     catchers(performance.catches(:galla), performance.catches(:teo))
   })
+}
+
+spec fn tells_the_truth(mark: Catchers, performance: Performance) -> Bool {
+  (mark is :both | :galla) == performance.catches(:galla)
+    and (mark is :both | :teo) == performance.catches(:teo)
 }
 
 table catchers(galla_catches: Bool, teo_catches: Bool) -> Catchers {

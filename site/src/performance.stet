@@ -116,7 +116,7 @@ pub fn Performance.closest_pass(self) -> Pass? {
   closest
 }
 
-fn Performance.hand_gap(self, instant: Int, tenths: Int) -> Int {
+pub fn Performance.hand_gap(self, instant: Int, tenths: Int) -> Int {
   from = between_hands(@scenes[instant])
   to = between_hands(@scenes[instant + 1])
   from.plus(to.minus(from).scaled(tenths, 10)).length()

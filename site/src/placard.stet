@@ -7,7 +7,7 @@ var position = 0
 pub live caption = captions[@position]
 
 pub view Placard() {
-  live is_won = @caption.challenge?.aims.all(aim => aim.is_met(show.performance)) else true
+  live is_won = @caption.challenge?.is_won(show.performance) else true
 
   <section id="placard" aria-label="Caption">
     <div aria-live="polite">

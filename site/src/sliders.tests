@@ -1,5 +1,6 @@
 import test_tabs { css, open_tab, wait }
 import ./reading { open_worked_example, is_near, shift }
+import ./rig { routine_of }
 
 with test_tabs
 
@@ -62,6 +63,26 @@ test "the marks under a slider say who catches when it's moved there" {
 
     tab.type(label, "{setting}")
     expect tab.texts(css("#outcome :is(.galla, .teo) dd")).join(" ") == forecast.join(" ")
+  }
+}
+
+// The forecast is proved, so this follows it the rest of the way.
+test "each slider draws its own forecast, for the routine as it now stands" {
+  tab = open_worked_example()
+  wait(100ms)
+  tab.type("Teo starts from", "88")
+  wait(100ms)
+  for flyer in Flyer.all {
+    for dial in Dial.all {
+      slider = "#slider-{flyer.name}-{dial.name}"
+      forecast = dial.forecast(routine_of((93, 87), (88, 99)), flyer)
+      expect tab.attribute(css("{slider} input"), "min") == "{dial.low}"
+      expect tab.attribute(css("{slider} input"), "max") == "{dial.high}"
+      expect tab.count(css("{slider} i")) == forecast.size
+      for notch, mark in forecast {
+        expect tab.count(css("{slider} i:nth-child({notch + 1}).{mark.name}")) == 1
+      }
+    }
   }
 }
 

@@ -1,10 +1,27 @@
 // The captions, in order, and what each one asks for.
 import ./performance { Performance }
 import ./rig { Flyer, Routine, routine_of }
+import ./space { centimeter }
 
 pub type Aim = tiles(Int) | both_catch | brush
 
 pub fn Aim.is_met(self, performance: Performance) -> Bool {
+  claim if self is :tiles(count) {
+    result == (performance.scenes.count(scene => scene.both_fly()) >= count)
+  }
+
+  claim if self == :both_catch {
+    result == every flyer: Flyer { performance.catches(flyer) }
+  }
+
+  claim if self == :brush {
+    result == any i in 0..performance.last_instant() {
+      any tenths in 0..10 {
+        performance.scenes[i].both_fly() and performance.hand_gap(i, tenths) <= 12 * centimeter
+      }
+    }
+  }
+
   // Nobody is praised for a catch while one of the two lies in the net.
   claim if self == :both_catch and result {
     every flyer: Flyer {
@@ -29,6 +46,12 @@ pub fn Aim.label(self) -> Text {
 
 pub data Challenge { aims: List<Aim>, praise: Text, answer: Routine }
 pub data Caption { title: Text, words: Text, challenge: Challenge? = none }
+
+pub fn Challenge.is_won(self, performance: Performance) -> Bool {
+  claim result == every aim in @aims { aim.is_met(performance) }
+
+  @aims.all(aim => aim.is_met(performance))
+}
 
 pub const captions: List<Caption> = [
   Caption {

@@ -1,14 +1,11 @@
 import ./rig { usual_routine }
 
-fn is_won(challenge: Challenge, routine: Routine) -> Bool {
-  challenge.aims.all(aim => aim.is_met(Performance(routine)))
-}
-
 test "each challenge is won by its own answer, and not by the routine before it" {
   var before = usual_routine
   for challenge in captions.filter_map(caption => caption.challenge) {
-    expect is_won(challenge, challenge.answer)
-    expect not is_won(challenge, before) and not is_won(challenge, usual_routine)
+    expect challenge.is_won(Performance(challenge.answer))
+    expect not challenge.is_won(Performance(before))
+      and not challenge.is_won(Performance(usual_routine))
     before = challenge.answer
   }
 }
