@@ -6,7 +6,7 @@ import /site/src/rig { Flyer, Pair }
 import /site/src/scene { Scene, Support }
 import /site/src/space { Vector, centimeter, instants_per_second, meter }
 import /site/src/timeline { Timeline, border_width }
-import ./textbook { Snapshot, Spot, catch_instant, reach }
+import ./textbook { Snapshot, Spot, catch_instant, least_gap, reach }
 
 // How far the page may be from the textbook, in meters. By the end of a long flight, moving in
 // whole instants has cost it up to 3.8 mm, and counting in whole micrometers another 1.4.
@@ -26,6 +26,7 @@ pub type Rule =
   | flyers_follow_the_textbook
   | bars_follow_the_textbook
   | catches_follow_the_textbook
+  | the_gap_follows_the_textbook
 
 pub fn broken_rules(performance: Performance, solos: Pair<[Snapshot]>) -> List<Rule> {
   Rule.all.filter(rule => not rule.holds(performance, solos))
@@ -54,6 +55,7 @@ fn Rule.holds(self, performance: Performance, solos: Pair<[Snapshot]>) -> Bool {
       is_caught or is_at(scene.bars.of(owner).at, solos.of(owner)[scene.instant].bar)
     })
     :catches_follow_the_textbook => Flyer.all.all(flyer => catch_agrees(scenes, flyer, solos))
+    :the_gap_follows_the_textbook => gap_agrees(performance, solos)
   }
 }
 
@@ -146,4 +148,13 @@ fn catch_agrees(scenes: [Scene], flyer: Flyer, solos: Pair<[Snapshot]>) -> Bool 
   latest = catch_instant(own, partners, reach - tolerance) else miss
   caught = scenes.find_where(scene => scene.supports.of(flyer) == :far_bar) else miss
   soonest <= caught <= latest
+}
+
+// The page measures ten times an instant, so it can be up to 2 cm along the path from the very
+// closest point.
+fn gap_agrees(performance: Performance, solos: Pair<[Snapshot]>) -> Bool {
+  gaps = performance.shared_instants().map(instant => least_gap(solos.galla, solos.teo, instant))
+  least = gaps.min() else return performance.closest_pass() is none
+  pass = performance.closest_pass() else return false
+  least - 2.0 * tolerance <= F64(pass.gap) / 1e6 <= (least + 2.0 * tolerance).hypot(0.02)
 }

@@ -33,8 +33,10 @@ test "catches that would reach 17.5 g and 18.3 g are held to 10" {
 
 test "the textbook notices a cue that's one instant late" {
   broken = judged_against(routine_of((95, 99), (86, 100)), routine_of((95, 98), (86, 100)))
-  expect broken
-    == [:flyers_follow_the_textbook, :bars_follow_the_textbook, :catches_follow_the_textbook]
+  expect broken == [
+    :flyers_follow_the_textbook, :bars_follow_the_textbook, :catches_follow_the_textbook,
+    :the_gap_follows_the_textbook,
+  ]
 }
 
 test "Galla makes a catch that she'd miss if a held bar stayed in line with its flyer" {

@@ -14,6 +14,8 @@ const last_instant = 300
 pub data Spot { x: F64, y: F64 }
 pub Spot is vector
 
+fn Spot.dot(self, other: Spot) -> F64 { @x * other.x + @y * other.y }
+
 pub fn Spot.is_within(self, distance: F64, other: Spot) -> Bool {
   (@x - other.x).powi(2) + (@y - other.y).powi(2) <= distance * distance
 }
@@ -89,4 +91,13 @@ pub fn catch_instant(own: [Snapshot], partners: [Snapshot], arms: F64) -> Int? {
   }
 
   panic("a flight never came down")
+}
+
+// The least distance between their hands at any time from this instant to the next.
+pub fn least_gap(galla: [Snapshot], teo: [Snapshot], now: Int) -> F64 {
+  // Each reaches 75 cm ahead. She reaches 40 cm down, and he 40 cm up.
+  from = teo[now].flyer - galla[now].flyer + Spot { x: -1.5, y: 0.8 }
+  along = (teo[now + 1].flyer - teo[now].flyer) - (galla[now + 1].flyer - galla[now].flyer)
+  nearest = from + along * (-from.dot(along) / along.dot(along)).clamp(0.0, 1.0)
+  nearest.dot(nearest).sqrt()
 }
