@@ -44,6 +44,12 @@ pub data Step { key instant: Int, from: Point, to: Point, metal: Metal }
 
 // The path that the audience sees a flyer take.
 pub fn arc(performance: Performance, flyer: Flyer) -> List<Step> {
+  claim is_gold_while_both_fly(result, performance)
+  claim every i, step in result {
+    identical(step.from, Point.of(performance.scenes[i].place(flyer)))
+      and identical(step.to, Point.of(performance.scenes[i + 1].place(flyer)))
+  }
+
   trail(
     performance,
     scene => scene.place(flyer),
@@ -55,11 +61,24 @@ pub fn arc(performance: Performance, flyer: Flyer) -> List<Step> {
 
 // The path that a flyer sees their partner take.
 pub fn drift(performance: Performance, viewer: Flyer) -> List<Step> {
+  claim is_gold_while_both_fly(result, performance)
+  claim every i, step in result {
+    identical(step.from, Point.of(performance.scenes[i].sighting(viewer)))
+      and identical(step.to, Point.of(performance.scenes[i + 1].sighting(viewer)))
+  }
+
   trail(
     performance,
     scene => scene.sighting(viewer),
     scene => if scene.both_fly() { :gold } else { :pewter },
   )
+}
+
+// There's a tile for each instant, and the gold ones are those that the border has.
+spec fn is_gold_while_both_fly(steps: [Step], performance: Performance) -> Bool {
+  steps.size == performance.last_instant() and every i, step in steps {
+    step.instant == i and (step.metal == :gold) == performance.scenes[i].both_fly()
+  }
 }
 
 fn trail(

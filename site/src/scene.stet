@@ -29,6 +29,10 @@ pub fn Scene.has_arrived(self, flyer: Flyer) -> Bool { @supports.of(flyer) is :f
 
 // Where a flyer sees their partner.
 pub fn Scene.sighting(self, viewer: Flyer) -> Vector {
+  claim every other: Flyer {
+    if other != viewer { @place(viewer).plus(result) == @place(other) }
+  }
+
   @place(viewer.partner()).minus(@place(viewer))
 }
 

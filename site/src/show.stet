@@ -19,6 +19,9 @@ pub live instant = instant_at(@performance, @time)
 pub live scene = @performance.scenes[@instant]
 live end = F64(@performance.last_instant())
 
+// A new routine may be shorter than the last, and mustn't leave the clock beyond its end.
+tested claim 0.0 <= @time <= @end
+
 pub fn pause() { @is_playing = false }
 
 pub fn play() {
