@@ -2,6 +2,8 @@
 import ./rig { Height, Release, Routine, routine_of }
 
 pub fn write_routine(routine: Routine) -> Text {
+  claim read_routine(result) == routine
+
   "{routine.galla.height}-{routine.galla.release}-{routine.teo.height}-{routine.teo.release}"
 }
 
