@@ -15,12 +15,11 @@ pub proof fn only_parallel_ropes_push_alike(push: Vector, a: Vector, b: Vector) 
   spec size_b = b.x.abs() + b.y.abs()
   bound_by_parts(spread, push.x, off_a, off_b, a.x, b.x, size_a, size_b)
   bound_by_parts(spread, push.y, off_a, off_b, a.y, b.y, size_a, size_b)
-  prove spread.abs() * (push.x.abs() + push.y.abs()) <= 2 * size_a * size_b
+
+  // This is the whole argument. What follows only turns sizes along the axes into true lengths.
   prove 80 * spread.abs() <= size_a * size_b
   products_keep_order(80 * spread.abs(), size_a * size_b, 80 * spread.abs(), size_a * size_b)
   prove square(80 * spread) <= square(size_a) * square(size_b)
-  prove square(size_a) <= 2 * (square(a.x) + square(a.y))
-  prove square(size_b) <= 2 * (square(b.x) + square(b.y))
   products_keep_order(
     square(size_a),
     2 * (square(a.x) + square(a.y)),

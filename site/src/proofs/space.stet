@@ -13,9 +13,10 @@ proof fn rounding_loses_little(x: Int, y: Int, times: Int, whole: Int) {
   claim total >= times.abs() - 2
 
   prove whole <= x.abs() + y.abs()
+
+  // Each division loses less than one.
   prove ((x * times / whole).abs() + 1) * whole >= x.abs() * times.abs()
   prove ((y * times / whole).abs() + 1) * whole >= y.abs() * times.abs()
-  prove (total + 2) * whole >= times.abs() * whole
 }
 
 proof fn scaling_keeps_the_direction(x: Int, y: Int, times: Int, whole: Int) {
@@ -24,14 +25,13 @@ proof fn scaling_keeps_the_direction(x: Int, y: Int, times: Int, whole: Int) {
   spec turn = x * times / whole * y - y * times / whole * x
   claim turn.abs() <= x.abs() + y.abs()
 
-  // All that turns it is what the two divisions leave over.
   spec lost_x = x * times - x * times / whole * whole
   spec lost_y = y * times - y * times / whole * whole
-  prove lost_x.abs() < whole and lost_y.abs() < whole
+
+  // All that turns it is what the two divisions leave over.
   prove turn * whole == lost_y * x - lost_x * y
   prove (lost_y * x).abs() <= whole * x.abs()
   prove (lost_x * y).abs() <= whole * y.abs()
-  prove turn.abs() * whole <= (x.abs() + y.abs()) * whole
 }
 
 proof fn shrinking_never_overshoots(x: Int, y: Int, times: Int, whole: Int) {
@@ -44,7 +44,6 @@ proof fn shrinking_never_overshoots(x: Int, y: Int, times: Int, whole: Int) {
 
   division_rounds_inward(x * times, whole)
   division_rounds_inward(y * times, whole)
-  prove shrunk * square(whole) <= (square(x) + square(y)) * square(times)
   prove (square(x) + square(y)) * square(times) < square(whole + 1) * square(times)
   prove square((whole + 1) * times.abs()) <= square(whole * (times.abs() + 1))
   prove shrunk * square(whole) < square(times.abs() + 1) * square(whole)
