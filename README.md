@@ -12,10 +12,11 @@ catch at each setting, and the address keeps your routine, so you can send it to
 
 It's written in Stet, whose pages are experimental. This one has only been tried in Chromium.
 
-    stet run --watch    # serves the page, and needs Node 22.15 or later
-    stet test           # runs the tests, some of them in Chromium
-    stet prove          # proves the claims
-    stet release        # writes the site to site/dist
+    stet run --watch       # serves the page, and needs Node 22.15 or later
+    stet test              # runs the tests, some of them in Chromium
+    stet test --scripts    # also plays every routine
+    stet prove             # proves the claims
+    stet release           # writes the site to site/dist
 
 ## The rules
 
@@ -35,39 +36,83 @@ The brief leaves these open, so they're the page's own choices.
   fall into the net, which is another damped spring.
 - Hands brush if they come within 12 cm while both are in flight. That's measured ten times an
   instant.
+- The marks under the sliders are brought up to date once the sliders have rested for 80 ms.
 - Slow motion runs at one speed throughout the shared flight, so a steady pace looks steady.
+
+## An open question
+
+The brief has the line bend "as soon as either flyer holds a bar". It always turns, but honest
+physics doesn't always turn it enough to see, since a pull along the line mostly changes the pace.
+On 80-75-82-75, where the two swings nearly mirror each other, the first second is within 1 mm of
+straight. So is the fifth of a second after the catch on 91-124-93-117. The page keeps the physics,
+and still says "the path bends" there.
 
 ## What's proved
 
-These hold for any step or performance that's worked out without a number overflowing.
+These hold for any step or performance that's worked out without a number overflowing. That no
+routine overflows is only tested, on every one.
 
 - While both are falling, each sees the other take exactly the same step at every instant.
-- While one is falling and the other holds a bar, that step changes at every instant.
+- While one is falling and the other holds a bar, that step changes at every instant. So it does
+  while both hold a bar, unless the lines from the two to their pivots are within 1.5° of parallel.
+  That the change is a turn is only tested.
 - Only gravity acts on a flyer in the air, and each instant of a performance is what the physics
   makes of the one before.
 - Each lets go on cue. From the next instant, they catch the far bar as soon as it's free and within
-  90 cm, or are in the net as soon as they've fallen that low. Nobody does either any sooner, or
-  slips out afterward.
-- The list that the border is drawn from has exactly the instants when both are in flight.
-- The pass that's reported has the least of the measured gaps between their hands.
-- Changing one setting of a routine leaves the other three alone, and "both catch" is never met
-  when someone ends in the net.
+  90 cm, or are in the net as soon as they've fallen that low. Nobody does either any sooner, and
+  either counts to the end. A flyer is said to catch just if they do. Where the bars go is only
+  tested.
+- A bar acts on its flyer along the line to its pivot, and at no more than 10 g on anyone who is a
+  meter or more below that.
+- The net never pulls down, never speeds up or reverses a slide, and does nothing to anyone above
+  it. It bears the whole weight of anyone who is still sinking 25 cm down. That it's soft is only
+  tested.
+- The list that the border is drawn from has exactly the instants when both are in flight, and they
+  run unbroken from the second cue.
+- The lists that the arcs and the line are drawn from have the performance's own places at each
+  instant, and are gold just while both are in flight.
+- The pass that's reported has the least of the measured gaps between their hands. The measuring is
+  only tested.
+- "50 tiles" is met just if they share at least that many instants, and so on for 60; "both catch"
+  just if each does; and "hands brush" just if a measured gap is 12 cm or less. A challenge is won
+  just if all its aims are met.
+- The list that a slider's marks are drawn from has one for each setting, which says who catches
+  there. Changing one setting of a routine leaves the other three alone.
+- A routine reads back from the text that's written for the address.
 
 ## What's only tested
 
-- On generated routines: flights are within 3 cm of a textbook pendulum and parabola; the path
-  turns, and doesn't just change pace, where the line meets a held bar; ropes don't stretch; and
-  everyone ends on the far bar or in the net, well above the floor. These four were also run once,
-  by hand, on all 1,147,041 routines that the sliders allow.
-- The net stops a straight drop from up to 10 m at under 10 g.
-- The measuring of the gap between hands, and that each caption's challenge can be won.
-- All that's drawn, and the controls. Page tests read back the flyers, the tiles and the figures,
-  compare places, gaps and speeds with ones worked out separately, and drag each mosaic to see that
-  the others follow. The backdrops and the flyers' looks were only checked by eye.
+**On all 1,147,041 routines** that the sliders allow, by test/every_routine.sh, which takes about
+20 s on four cores. It runs the rules as native code, where the page runs them as JavaScript.
+
+- Each flyer, until they catch or land, and each bar, until it's caught, is within 6 mm of a
+  separate model made of textbook pendulums and parabolas. The model agrees on who catches and when,
+  unless 6 mm of reach would decide it. It agrees on the closest gap between hands to within 12 mm,
+  beside the 2 cm along the path that measuring ten times an instant can miss by.
+- The path turns, however slightly, at every instant after the start when one or both hold a bar.
+- Nobody passes a free bar within reach, even at the instant when they let go themselves.
+- Everyone ends on the far bar or in the net, and stays over 80 cm above the floor. The net stops a
+  miss at no more than 9 g. Nobody bounces out of it or slides to its end, and they finish within
+  3 cm of their resting depth, at under 0.5 m/s. A swing never passes 3 g, nor a catch 10 g.
+- Ropes keep their length, and a held bar stays within a meter of its flyer.
+- The border has room for every tile. The longest has 88.
+
+**On chosen or generated cases.**
+
+- The net stops any drop or swing from up to 10 m at under 10 g.
+- Each caption's challenge can be won. The bends are large enough to see in those answers, and in
+  the usual routine.
+- All that's drawn, and the controls. Page tests read back the flyers, the bars, the tiles, the marks
+  and the figures, compare places, gaps and speeds with ones worked out separately, and drag each
+  mosaic to see that the others follow. After each of their events, the clock has to be within the
+  performance. The backdrops and the flyers' looks were only checked by eye.
+
+No rule is left to a check as the page runs, apart from Stet's own guards on ranges and overflow.
 
 ## The code
 
-It's all in site/src.
+The page is in site/src. tools/inspector has the separate model, and the rules that are tried on
+every routine.
 
 | Part | Files |
 |-|-|
