@@ -107,3 +107,11 @@ test "the bends are large enough to see, in the usual routine and each caption's
   expect bow(performance, performance.last_instant() - 55, performance.last_instant())
     > 15 * centimeter
 }
+
+test "just after a catch, Galla is no faster than a fall from her perch would make her" {
+  routine = each(usual_routine, routine_of((93, 103), (75, 123)))
+  held = Performance(routine).scenes.filter(scene => scene.supports.galla == :far_bar)
+  body = held[3].bodies.galla
+  drop = F64(routine.galla.height) / 10.0 - F64(body.at.y) / F64(meter)
+  expect F64(body.velocity.length() * 50) / F64(meter) < (2.0 * 9.81 * drop).sqrt()
+}
