@@ -44,6 +44,11 @@ pub fn grip_push(flyer: Body, pivot: Vector, full_stretch: Int) -> Vector {
   // Nobody who hangs a meter or more below the pivot is jolted.
   claim if flyer.at.y <= pivot.y - meter { result.length() <= 10 * gravity }
 
+  // Whoever is moving away from the pivot is held back, and never shoved on.
+  claim if flyer.at.minus(pivot).length() >= flyer.at.minus(flyer.velocity).minus(pivot).length() {
+    result.x * (pivot.x - flyer.at.x) + result.y * (pivot.y - flyer.at.y) >= 0
+  }
+
   radius = flyer.at.minus(pivot).length()
   outward_speed = radius - flyer.at.minus(flyer.velocity).minus(pivot).length()
   next_radius = radius + outward_speed * 2 / 3 + (full_stretch - radius) / 30

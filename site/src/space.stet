@@ -30,6 +30,9 @@ pub fn Vector.with_length(self, length: Int) -> Vector {
   claim (result.x * @y - result.y * @x).abs() <= @x.abs() + @y.abs()
   claim if length.abs() <= @length() { result.length() <= length.abs() }
 
+  // Only a negative length turns it round.
+  claim if length >= 0 { result.x * @x >= 0 and result.y * @y >= 0 }
+
   own_length = @length()
   if own_length == 0 { return Vector { y: length } }
 

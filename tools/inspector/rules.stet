@@ -19,6 +19,7 @@ pub type Rule =
   | everyone_arrives
   | nobody_nears_the_floor
   | nobody_is_jolted
+  | nobody_gains_energy
   | the_net_keeps_a_miss
   | a_miss_comes_to_rest
   | the_path_turns
@@ -42,6 +43,7 @@ fn Rule.holds(self, performance: Performance, solos: Pair<[Snapshot]>) -> Bool {
     :everyone_arrives => Flyer.all.all(flyer => last.has_arrived(flyer))
     :nobody_nears_the_floor => always(scenes, is_clear_of_the_floor)
     :nobody_is_jolted => nobody_is_jolted(scenes)
+    :nobody_gains_energy => nobody_gains_energy(scenes)
     :the_net_keeps_a_miss => always(scenes, is_kept_by_the_net)
     :a_miss_comes_to_rest =>
       Flyer.all.all(flyer => performance.catches(flyer) or is_resting(last, flyer))
@@ -102,6 +104,16 @@ table most_gs(support: Support) -> Int {
   :nothing => 0
   :far_bar => 10
   :net     => 9
+}
+
+// Nobody ever has the speed to rise above their own perch, give or take a little spring in the
+// arms.
+fn nobody_gains_energy(scenes: [Scene]) -> Bool {
+  always(scenes[1..scenes.size - 1], (scene, flyer) => {
+    two_steps = scenes[scene.instant + 1].place(flyer).minus(scenes[scene.instant - 1].place(flyer))
+    rise = (two_steps.x.pow(2) + two_steps.y.pow(2)) / (8 * gravity)
+    scene.place(flyer).y + rise < scenes[0].place(flyer).y + 4 * centimeter
+  })
 }
 
 // Nobody bounces out, or slides to the end.
