@@ -32,8 +32,8 @@ The brief leaves these open, so they're the page's own choices.
   can decide their partner's catch.
 - Letting go checks a bar, and it swings on with a third of its speed.
 - A flyer catches the far bar as soon as it's within 90 cm, if their partner has left it, even at
-  that very instant. Their arms then act as a damped spring, which gives way at 10 g. Otherwise they
-  fall into the net, which is another damped spring.
+  that very instant. Their arms then brake them as their weight takes them out to full stretch, with
+  at least 1/20 g and at most 10 g. Otherwise they fall into the net, which is a damped spring.
 - Hands brush if they come within 12 cm while both are in flight. That's measured ten times an
   instant.
 - The marks under the sliders are brought up to date once the sliders have rested for 80 ms.
@@ -63,7 +63,7 @@ routine overflows is only tested, on every one.
   either counts to the end. A flyer is said to catch just if they do. Where the bars go is only
   tested.
 - A bar acts on its flyer along the line to its pivot, and at no more than 10 g on anyone who is a
-  meter or more below that.
+  meter or more below that. It never pushes on anyone who is already moving away from the pivot.
 - The net never pulls down, never speeds up or reverses a slide, and does nothing to anyone above
   it. It bears the whole weight of anyone who is still sinking 25 cm down. That it's soft is only
   tested.
@@ -89,11 +89,13 @@ routine overflows is only tested, on every one.
   separate model made of textbook pendulums and parabolas. The model agrees on who catches and when,
   unless 6 mm of reach would decide it. It agrees on the closest gap between hands to within 12 mm,
   beside the 2 cm along the path that measuring ten times an instant can miss by.
-- The path turns, however slightly, at every instant after the start when one or both hold a bar.
+- The path turns, however slightly, at every instant after the start when one or both hold a bar,
+  unless it's the one instant between a turn to the left and a turn to the right.
 - Nobody passes a free bar within reach, even at the instant when they let go themselves.
 - Everyone ends on the far bar or in the net, and stays over 80 cm above the floor. The net stops a
   miss at no more than 9 g. Nobody bounces out of it or slides to its end, and they finish within
   3 cm of their resting depth, at under 0.5 m/s. A swing never passes 3 g, nor a catch 10 g.
+- Nobody ever has the speed to rise 4 cm above their own perch.
 - Ropes keep their length, and a held bar stays within a meter of its flyer.
 - The border has room for every tile. The longest has 88.
 

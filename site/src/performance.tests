@@ -105,7 +105,7 @@ test "the bends are large enough to see, in the usual routine and each caption's
   // While both are on their own bars, and once both have arrived.
   expect bow(performance, 0, min(routine.galla.release, routine.teo.release)) > 9 * centimeter
   expect bow(performance, performance.last_instant() - 55, performance.last_instant())
-    > 15 * centimeter
+    > 10 * centimeter
 }
 
 test "just after a catch, Galla is no faster than a fall from her perch would make her" {

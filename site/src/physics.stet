@@ -34,7 +34,7 @@ pub fn trapeze_push(bar: Body, pivot: Vector, radius: Int) -> Vector {
 }
 
 // What a trapeze does to a flyer who holds it. At full stretch the flyer is a plain pendulum. After
-// a catch, their arms are a damped spring that brings them to full stretch.
+// a catch, their arms brake them as their own weight takes them out to full stretch.
 pub fn grip_push(flyer: Body, pivot: Vector, full_stretch: Int) -> Vector {
   claim result != Vector {}
 
@@ -52,7 +52,10 @@ pub fn grip_push(flyer: Body, pivot: Vector, full_stretch: Int) -> Vector {
   radius = flyer.at.minus(pivot).length()
   outward_speed = radius - flyer.at.minus(flyer.velocity).minus(pivot).length()
   next_radius = radius + outward_speed * 2 / 3 + (full_stretch - radius) / 30
-  needed = tension(flyer, pivot, next_radius).clamp(-strongest_grip, strongest_grip)
+
+  // Arms drag on a flyer who is moving outward, and do no more than stop one who is moving inward.
+  least = if outward_speed > 0 { outward_speed / 8 } else { outward_speed }
+  needed = max(tension(flyer, pivot, next_radius), least).clamp(-strongest_grip, strongest_grip)
   strength = if needed.abs() < lightest_grip { lightest_grip } else { needed }
   prove pivot.minus(flyer.at).length() >= pivot.y - flyer.at.y
   pivot.minus(flyer.at).with_length(strength)

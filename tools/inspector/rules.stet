@@ -132,12 +132,20 @@ fn is_resting(scene: Scene, flyer: Flyer) -> Bool {
 fn path_turns(scenes: [Scene]) -> Bool {
   for i in 1..scenes.size - 1 {
     if not Flyer.all.any(flyer => scenes[i].holds_a_bar(flyer)) { continue }
-    step = scenes[i].sighting(:galla).minus(scenes[i - 1].sighting(:galla))
-    next_step = scenes[i + 1].sighting(:galla).minus(scenes[i].sighting(:galla))
-    if step.x * next_step.y == step.y * next_step.x { return false }
+    if turn(scenes, i) != 0 { continue }
+
+    // The very middle of an S-bend can fall on an instant.
+    if turn(scenes, i - 1) * turn(scenes, i + 1) != -1 { return false }
   }
 
   true
+}
+
+// It's 1 for a turn to the left, -1 for one to the right, and 0 for none.
+fn turn(scenes: [Scene], i: Int) -> Int {
+  step = scenes[i].sighting(:galla).minus(scenes[i - 1].sighting(:galla))
+  next_step = scenes[i + 1].sighting(:galla).minus(scenes[i].sighting(:galla))
+  (step.x * next_step.y - step.y * next_step.x).sign()
 }
 
 // Each end needs some room too, for dragging through the rest of the performance.
