@@ -22,3 +22,24 @@ test "a damaged address opens the usual routine" with test_tabs {
   tab = open_tab("/?routine={each("", "80-90-80", "80-90-80-126", "80-x-80-90", "80-90-80-90-1")}")
   expect tab.texts(css(".sliders .number")) == ["9.5 m", "1.96 s", "8.6 m", "2.00 s"]
 }
+
+test "Back recovers a winning routine that Show me has replaced" with test_tabs {
+  tab = open_tab("/?routine=93-95-91-97")
+  for _ in 0..4 { tab.click("Next") }
+  expect tab.is_visible("Thirty years. His hand is warm.")
+  tab.click("Show me")
+  expect tab.value("Teo lets go at") == "103"
+  tab.back()
+  expect tab.texts(css(".sliders .number")) == ["9.3 m", "1.90 s", "9.1 m", "1.94 s"]
+}
+
+test "a reload keeps a run of quick changes" with test_tabs {
+  tab = open_tab("/")
+  for release in 87..=89 {
+    tab.type("Teo lets go at", "{release}")
+    wait(300ms)
+  }
+
+  tab.reload()
+  expect tab.value("Teo lets go at") == "89"
+}
