@@ -1,4 +1,4 @@
-import test_tabs { css, open_tab, wait }
+import test_tabs { BrowserTab, css, open_tab, wait }
 
 test "every routine reads back as it was written" (routine: Routine) {
   expect read_routine(write_routine(routine)) == routine
@@ -42,4 +42,36 @@ test "a reload keeps a run of quick changes" with test_tabs {
 
   tab.reload()
   expect tab.value("Teo lets go at") == "89"
+}
+
+type Act = slide | show_me | reset | reload
+
+fn settings(tab: BrowserTab) -> Text {
+  sliders = ["Galla starts from", "Galla lets go at", "Teo starts from", "Teo lets go at"]
+  sliders.map(slider => tab.value(slider)).join("-")
+}
+
+test "the address always has the routine, and Back undoes a button" with test_tabs {
+  set_time_limit(120s)
+  tab = open_tab("/")
+  for _ in 0..2 { tab.click("Next") }
+  for i, act in [Act.slide, each(Act.all), each(Act.all)] {
+    before = settings(tab)
+    match act {
+      :slide => tab.type("Teo lets go at", "{80 + i}")
+      :show_me => tab.press_in("Show me", "enter")
+      :reset if tab.is_disabled("Back to their usual routine") => continue
+      :reset => tab.press_in("Back to their usual routine", "enter")
+      :reload => tab.reload()
+    }
+
+    after = settings(tab)
+    expect tab.address() == "/?routine={after}"
+    if act == :slide or after == before { continue }
+
+    tab.back()
+    expect settings(tab) == before
+    tab.forward()
+    expect settings(tab) == after
+  }
 }
