@@ -8,7 +8,8 @@ flight.
 Set how high each starts and when each lets go. Drag any mosaic to move time in all three, or use
 Play and the time slider, which also work from the keyboard. Six captions lead you to lengthen the
 border, and to make their hands brush while both still catch. The marks under a slider say who would
-catch at each setting, and the address keeps your routine, so you can send it to someone.
+catch at each setting, and the address keeps your routine, so you can send it to someone. The
+browser's Back undoes a change to it.
 
 It's written in Stet, whose pages are experimental. This one has only been tried in Chromium.
 

@@ -42,8 +42,15 @@ pub fn seek(to: F64) {
 pub fn set_close_up(is_on: Bool) { @is_close_up = is_on }
 pub fn set_slow_motion(is_on: Bool) { @is_slow_in_the_air = is_on }
 
-// Changes the routine, and shows the moment they pass, which is what the change is for.
-pub fn rehearse(changed: Routine) {
+// Changes the routine, as a step that the browser's Back undoes. A run of changes by the same named
+// gesture makes one step.
+pub fn rehearse(changed: Routine, gesture: Str = "") {
+  if changed != @routine { router.step("?routine={write_routine(changed)}", name: gesture) }
+  stage(changed)
+}
+
+// Shows the moment they pass, which is what a change is for.
+fn stage(changed: Routine) {
   @routine = changed
   seek(moment_they_pass(@performance))
 }
@@ -69,10 +76,8 @@ fn routine_in_address() -> Routine {
   read_routine(router.query("routine") else "") else usual_routine
 }
 
-// Browsers limit how often an address may change, so this waits for the sliders to rest.
-task keep_the_address {
-  restart on @routine
+task follow_back_and_forward {
+  restart on routine_in_address()
 
-  await sleep(400ms)
-  if @routine != routine_in_address() { router.replace("?routine={write_routine(@routine)}") }
+  if routine_in_address() != @routine { stage(routine_in_address()) }
 }

@@ -40,7 +40,7 @@ view Slider(flyer: Flyer, dial: Dial) {
       min={dial.low}
       max={dial.high}
       value={@reading}
-      on.input={show.rehearse(dial.turned(show.routine, flyer, value))}
+      on.input={show.rehearse(dial.turned(show.routine, flyer, value), gesture: "sliding")}
     />
     <span class="marks" aria-hidden="true">
       for notch, catchers in @forecast key notch { <i class={catchers.name}></i> }
