@@ -94,3 +94,12 @@ test "a touch holds a performance still, and it plays on if the touch is cancele
   tab.cancel_touch()
   expect tab.is_visible("Pause")
 }
+
+test "a pinch that spans two mosaics leaves time where it was" {
+  tab = open_worked_example()
+  tab.type("Time", "30")
+  tab.finger_down(mosaic("audience"), 22.6, -606.0)
+  tab.finger_down(mosaic("traveler"), 744.0, 87.0, finger: 2)
+  tab.cancel_touch()
+  expect tab.value("Time") == "30"
+}
