@@ -103,3 +103,29 @@ test "a pinch that spans two mosaics leaves time where it was" {
   tab.cancel_touch()
   expect tab.value("Time") == "30"
 }
+
+// Each mosaic, with its places for the middles of instants 110 and 115.
+const landmarks: List<(Text, Point, Point)> = [
+  ("audience", Point(22.6, -606.0), Point(102.2, -598.0)),
+  ("border", Point(490.0, 0.0), Point(540.0, 0.0)),
+  ("traveler", Point(36.4, -37.4), Point(-107.9, -73.0)),
+]
+
+test "only the first finger holds the clock, whichever mosaics two of them are on" {
+  set_time_limit(120s)
+  tab = open_worked_example()
+  (first, early, late) = each(landmarks)
+  for (second, at, _) in landmarks {
+    tab.type("Time", "30")
+    tab.finger_down(mosaic(first), early.x, early.y)
+    tab.finger_down(mosaic(second), at.x + 200.0, at.y, finger: 2)
+    expect tab.value("Time") == "110"
+    tab.cancel_touch()
+    expect tab.value("Time") == "30"
+
+    // The clock is free again afterward.
+    tab.finger_down(mosaic(first), late.x, late.y)
+    tab.finger_up()
+    expect tab.value("Time") == "115"
+  }
+}
