@@ -3,11 +3,12 @@ import ./show
 
 data Grip { pointer: Int, time_before: F64, was_playing: Bool }
 
+// There's one clock, so one pointer holds it at a time, whichever drawing that's on.
+var grip: Grip? = none
+
 // A drawing in which time can be dragged. It reports where the pointer is in the drawing's own
 // units: once to `on.grab` as it comes down, and to `on.pull` then and whenever it moves.
 pub view Scrubber(frame: Frame, label: Str, children: view(), on.grab: Point, on.pull: Point) {
-  var grip: Grip? = none
-
   fn place_of(event: PointerEvent) -> Point {
     frame.point_at(event.x / event.width, event.y / event.height)
   }
