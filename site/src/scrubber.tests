@@ -129,3 +129,21 @@ test "only the first finger holds the clock, whichever mosaics two of them are o
     expect tab.value("Time") == "115"
   }
 }
+
+// That's all that the page hears if something else, such as a menu, swallows the release.
+test "time stays put once the browser has taken the pointer away" {
+  tab = open_worked_example()
+  (name, early, late) = each(landmarks)
+  press(tab, name, early.x, early.y)
+  tab.fire_event(mosaic(name), "lostpointercapture")
+  tab.point_at(mosaic(name), late.x, late.y)
+  expect tab.value("Time") == "110"
+}
+
+test "a press with Control, which opens a menu on a Mac, starts no drag" {
+  tab = open_worked_example()
+  tab.key_down("Control")
+  press(tab, "border", 490.0, 0.0)
+  tab.point_at(mosaic("border"), 100.0, 0.0)
+  expect tab.value("Time") == "105"
+}
