@@ -14,7 +14,8 @@ pub view Scrubber(frame: Frame, label: Str, children: view(), on.grab: Point, on
   }
 
   fn grab(event: PointerEvent) {
-    if event.button != 0 { return }
+    // On a Mac, Control turns a press into a call for the menu.
+    if event.button != 0 or event.ctrl { return }
     if @grip is some(held) and held.pointer != event.id { return }
     @grip = Grip { pointer: event.id, time_before: show.time, was_playing: show.is_playing }
     on.grab(place_of(event))
@@ -40,6 +41,7 @@ pub view Scrubber(frame: Frame, label: Str, children: view(), on.grab: Point, on
     on.pointerdown={grab(event)}
     on.pointermove={if @grip?.pointer == event.id { on.pull(place_of(event)) }}
     on.pointerup={if @grip?.pointer == event.id { @grip = none }}
+    on.lostpointercapture={if @grip?.pointer == event.id { @grip = none }}
     on.pointercancel={cancel(event)}
   >
     children()
