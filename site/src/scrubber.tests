@@ -1,5 +1,5 @@
-import test_tabs { BrowserTab, css }
-import ./reading { open_worked_example, is_near, shift }
+import test_tabs { BrowserTab, css, open_tab }
+import ./reading { open_worked_example, is_near, shift, tile_start }
 
 with test_tabs
 
@@ -146,4 +146,13 @@ test "a press with Control, which opens a menu on a Mac, starts no drag" {
   press(tab, "border", 490.0, 0.0)
   tab.point_at(mosaic("border"), 100.0, 0.0)
   expect tab.value("Time") == "105"
+}
+
+// As the page opens, her legs are nearer to Teo's arc than to her own.
+test "Galla can be taken by the legs and pulled forward" {
+  tab = open_tab("/")
+  press(tab, "audience", -200.0, -740.0)
+  to = tile_start(tab, "#audience [data-flyer=galla]", 130)
+  tab.point_at(mosaic("audience"), to.x, to.y)
+  expect (shift(tab, "#audience .flyer.galla") - to).length() < 5.0
 }
