@@ -1,5 +1,10 @@
 import test_tabs { BrowserTab, css, open_tab }
+import ./figure { figure }
+import ./motion { flyer_at }
+import ./performance { Performance }
+import ./pose { mirrored, pose_at }
 import ./reading { open_worked_example, is_near, shift, tile_start }
+import ./rig { Flyer, usual_routine }
 
 with test_tabs
 
@@ -155,4 +160,24 @@ test "Galla can be taken by the legs and pulled forward" {
   to = tile_start(tab, "#audience [data-flyer=galla]", 130)
   tab.point_at(mosaic("audience"), to.x, to.y)
   expect (shift(tab, "#audience .flyer.galla") - to).length() < 5.0
+}
+
+test "where the arcs cross, a flyer follows a drag on any part of them" {
+  set_time_limit(120s)
+  tab = open_tab("/")
+  performance = Performance(usual_routine)
+  (flyer, instant) = (each(Flyer.all), each(104, 110, 130))
+  time = F64(instant)
+  to = flyer_at(performance, flyer, time + 10.5)
+
+  // The layers end at a foot, the other foot, the belt, a hand and an eye.
+  for layer in figure(flyer, pose_at(performance, flyer, time)) {
+    from = flyer_at(performance, flyer, time) + mirrored(flyer, layer[layer.size - 1].from)
+    tab.type("Time", "0")
+    tab.type("Time", "{instant}")
+    press(tab, "audience", from.x, from.y)
+    tab.point_at(mosaic("audience"), to.x, to.y)
+    tab.pointer_up()
+    expect tab.value("Time") == "{instant + 10}"
+  }
 }
