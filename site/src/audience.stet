@@ -1,7 +1,9 @@
 // The first mosaic: the whole tent, as the audience sees it.
 import ./backdrops { tent }
-import ./motion { arc, nearest_on }
+import ./figure { figure }
+import ./motion { arc, flyer_at, nearest_on }
 import ./point { Frame, Point }
+import ./pose { mirrored, pose_at }
 import ./rig { Flyer, pair }
 import ./scrubber { Scrubber }
 import ./show
@@ -18,9 +20,12 @@ pub view AudienceMosaic() {
   var dragged = Flyer.galla
   live arcs = pair(flyer => arc(show.performance, flyer))
 
-  // The arcs cross, so a drag keeps to the one that it began on.
+  // The arcs cross, so a drag keeps to the flyer whose figure or arc it began on.
   fn grab(point: Point) {
-    costs = pair(flyer => nearest_on(@arcs.of(flyer), point, show.time).cost)
+    costs = pair(flyer => {
+      min(distance_to_figure(flyer, point), nearest_on(@arcs.of(flyer), point, show.time).cost)
+    })
+
     @dragged = if costs.galla <= costs.teo { :galla } else { :teo }
   }
 
@@ -39,4 +44,11 @@ pub view AudienceMosaic() {
       <Troupe/>
     </Scrubber>
   </figure>
+}
+
+fn distance_to_figure(flyer: Flyer, point: Point) -> F64 {
+  in_pose = mirrored(flyer, point - flyer_at(show.performance, flyer, show.time))
+  layers = figure(flyer, pose_at(show.performance, flyer, show.time))
+  distances = layers.flat_map(layer => layer.map(tile => tile.distance_to(in_pose)))
+  distances.min() else panic("a figure has no tiles")
 }

@@ -27,6 +27,11 @@ pub table Stone | hue: Int | saturation: Int | lightness: Int {
 // A tile runs from one point to another, and is this wide across.
 pub data Tile { from: Point, to: Point, width: F64, stone: Stone }
 
+// This is measured from the circle through the tile's corners, so it's negative on the tile.
+pub fn Tile.distance_to(self, point: Point) -> F64 {
+  (point - @from.toward(@to, 0.5)).length() - (@to - @from).length().hypot(@width) / 2.0
+}
+
 // Tiles that are set together, over any earlier layer.
 pub type Layer = List<Tile>
 
