@@ -1,4 +1,4 @@
-import test_tabs { BrowserTab, css }
+import test_tabs { BrowserTab, css, open_tab }
 import ./reading { open_worked_example, is_near, number, shift, tile_start }
 
 with test_tabs
@@ -63,4 +63,17 @@ test "each flyer starts on their own perch, facing the other" {
     expect flyer.y < perch.y < flyer.y + flyer.height and (flyer.x - perch.x).abs() < flyer.width
     expect tab.attribute(css("#audience .flyer.{name} > g"), "transform") == "scale({facing} 1)"
   }
+}
+
+// The browser finds what's under the pointer from the same shapes that it paints.
+fn is_on_the_spark(tab: BrowserTab, radius: F64, angle: F64) -> Bool {
+  at = shift(tab, "#audience .flyer.galla") + Point(75.0, 40.0) + Point.polar(radius, angle)
+  tab.point_at(css("#audience .scrubber"), at.x, at.y)
+  tab.count(css("#audience .spark:hover")) == 1
+}
+
+test "as their hands brush, the spark has no blot between its lowest rays" {
+  tab = open_tab("/?routine=93-99-91-103")
+  tab.click("Close up")
+  expect is_on_the_spark(tab, 100.0, -114.5) and not is_on_the_spark(tab, 100.0, -80.0)
 }
