@@ -77,3 +77,14 @@ test "as their hands brush, the spark has no blot between its lowest rays" {
   tab.click("Close up")
   expect is_on_the_spark(tab, 100.0, -114.5) and not is_on_the_spark(tab, 100.0, -80.0)
 }
+
+test "all the way round, the spark is thin rays with room between them" {
+  set_time_limit(120s)
+  tab = open_tab("/?routine={each("93-99-91-103", "95-103-94-106")}")
+  tab.click("Close up")
+  if each(false, true) { tab.press_in("Time", "right") }
+  radius = number(tab, "#audience .spark", "r") + 20.0
+  hits = List.filled_by(52, i => is_on_the_spark(tab, radius, F64(i) * 7.0))
+  expect hits.count(hit => hit) >= 4
+  for i in 1..hits.size { expect not (hits[i - 1] and hits[i]) }
+}
