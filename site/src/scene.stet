@@ -45,6 +45,12 @@ pub fn Scene.next(self, routine: Routine) -> Scene {
     }
   }
 
+  // The speed that's carried on to the next instant is the step that was really taken.
+  claim every flyer: Flyer {
+    result.bodies.of(flyer).velocity.x == result.place(flyer).x - @place(flyer).x
+      and result.bodies.of(flyer).velocity.y == result.place(flyer).y - @place(flyer).y
+  }
+
   // Each lets go on cue, and not before.
   claim every flyer: Flyer {
     if @supports.of(flyer) == :own_bar {
@@ -166,7 +172,9 @@ pub proof fn the_line_is_straight_until_one_holds_a_bar(
   spec is_steady = is_halfway(before.sighting(viewer), now.sighting(viewer), after.sighting(viewer))
   claim if now.both_fly() { is_steady }
   claim every holder: Flyer {
-    if now.holds_a_bar(holder) and now.is_flying(holder.partner()) { not is_steady }
+    if now.supports.of(holder) is :own_bar | :far_bar and now.is_flying(holder.partner()) {
+      not is_steady
+    }
   }
 }
 
@@ -178,7 +186,7 @@ pub proof fn the_step_changes_while_both_hold_a_bar(
 ) {
   spec now = before.next(routine)
   spec after = now.next(routine)
-  spec both_hold = now.holds_a_bar(:galla) and now.holds_a_bar(:teo)
+  spec both_hold = every flyer: Flyer { now.supports.of(flyer) is :own_bar | :far_bar }
   spec is_steady = is_halfway(before.sighting(viewer), now.sighting(viewer), after.sighting(viewer))
   claim if both_hold and is_steady { are_nearly_parallel(rope(now, :galla), rope(now, :teo)) }
 
