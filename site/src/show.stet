@@ -45,7 +45,10 @@ pub fn set_slow_motion(is_on: Bool) { @is_slow_in_the_air = is_on }
 // Changes the routine, as a step that the browser's Back undoes. A run of changes by the same named
 // gesture makes one step.
 pub fn rehearse(changed: Routine, gesture: Str = "") {
-  if changed != @routine { router.step("?routine={write_routine(changed)}", name: gesture) }
+  if changed != @routine {
+    router.step("?routine={write_routine(changed)}", name: gesture)
+  }
+
   stage(changed)
 }
 
