@@ -40,13 +40,27 @@ The brief leaves these open, so they're the page's own choices.
 - The marks under the sliders are brought up to date once the sliders have rested for 80 ms.
 - Slow motion runs at one speed throughout the shared flight, so a steady pace looks steady.
 
-## An open question
+## Open questions
 
-The brief has the line bend "as soon as either flyer holds a bar". It always turns, but honest
-physics doesn't always turn it enough to see, since a pull along the line mostly changes the pace.
-On 80-75-82-75, where the two swings nearly mirror each other, the first second is within 1 mm of
-straight. So is the fifth of a second after the catch on 91-124-93-117. The page keeps the physics,
-and still says "the path bends" there.
+**Should the page say "the path bends" where nobody could see that?** The brief has the line bend
+"as soon as either flyer holds a bar". It always turns, but a pull along the line mostly changes the
+pace. The path keeps within 1 cm of the line for the last fifth of a second before the shared flight
+on 7,376 routines, and for the first fifth after the catch on 125, such as 91-124-93-117. On
+80-75-82-75, where the two swings nearly mirror each other, the first second is within 1 mm of
+straight. The page keeps the physics and the words. It could say that the pace changes there.
+
+**Should the traveling mosaic shrink to fit the whole line?** Its scale is fixed, and an arrow points
+to a partner who is out of the picture. All the gold fits whenever both catch, except close up. But
+some is cut off on 51% of all routines, the third caption's answer among them, and on 10% the partner
+is beyond the edge at the moment they pass. To fit it, the flyers would have to be smaller.
+
+**Should a brush be measured exactly?** On 81 routines, hands come up to 1.2 mm inside the 12 cm
+between two measurements, and the page says "13 cm apart". On 8 of those, such as 87-89-95-91, both
+catch, so it denies a win. The page could work out the very closest point instead.
+
+**May a rope push?** They're rigid here, so a flyer who catches while moving toward the pivot is
+stopped by a push of up to 10 g. A real rope would go slack, and the line would stay straight for a
+while after the catch.
 
 ## What's proved
 
@@ -56,9 +70,9 @@ routine overflows is only tested, on every one.
 - While both are falling, each sees the other take exactly the same step at every instant.
 - While one is falling and the other holds a bar, that step changes at every instant. So it does
   while both hold a bar, unless the lines from the two to their pivots are within 1.5° of parallel.
-  That the change is a turn is only tested.
+  Both rest on the rule that a grip is never under 1/20 g. That the change is a turn is only tested.
 - Only gravity acts on a flyer in the air, and each instant of a performance is what the physics
-  makes of the one before.
+  makes of the one before. Gravity's strength is only tested.
 - Each lets go on cue. From the next instant, they catch the far bar as soon as it's free and within
   90 cm, or are in the net as soon as they've fallen that low. Nobody does either any sooner, and
   either counts to the end. A flyer is said to catch just if they do. Where the bars go is only
@@ -71,7 +85,7 @@ routine overflows is only tested, on every one.
 - The list that the border is drawn from has exactly the instants when both are in flight, and they
   run unbroken from the second cue.
 - The lists that the arcs and the line are drawn from have the performance's own places at each
-  instant, and are gold just while both are in flight.
+  instant, and are gold just while both are in flight. Scaling them for the picture is only tested.
 - The pass that's reported has the least of the measured gaps between their hands. The measuring is
   only tested.
 - "50 tiles" is met just if they share at least that many instants, and so on for 60; "both catch"
@@ -109,6 +123,8 @@ routine overflows is only tested, on every one.
   and the figures, compare places, gaps and speeds with ones worked out separately, and drag each
   mosaic to see that the others follow. After each of their events, the clock has to be within the
   performance. The backdrops and the flyers' looks were only checked by eye.
+- One pointer holds the clock at a time, and a drag takes the flyer that it begins on.
+- A routine survives a reload, and Back recovers one that a button has replaced.
 
 No rule is left to a check as the page runs, apart from Stet's own guards on ranges and overflow.
 
