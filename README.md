@@ -31,6 +31,11 @@ The brief leaves these open, so they're the page's own choices.
   flyer, whose limbs are slow to turn. At each instant it keeps 4/5 of its offset from them, and goes
   to the nearest point that its ropes allow. So their own bar runs up to 10 cm ahead of them, which
   can decide their partner's catch.
+- A rope may push, at up to 10 g, on a flyer who catches while moving toward the pivot. It never goes
+  slack, since the brief has the line bend as soon as a bar is held.
+- A bend is never exaggerated, even where it's too slight to see. While a bar is held and nobody is
+  in the net, the inscription gives the pace as well: how fast the partner moved, as the viewer sees
+  it, over the instant just gone. That's 0.0 m/s at the start.
 - Letting go checks a bar, and it swings on with a third of its speed.
 - A flyer catches the far bar as soon as it's within 90 cm, if their partner has left it, even at
   that very instant. Their arms then brake them as their weight takes them out to full stretch, with
@@ -42,13 +47,6 @@ The brief leaves these open, so they're the page's own choices.
 
 ## Open questions
 
-**Should the page say "the path bends" where nobody could see that?** The brief has the line bend
-"as soon as either flyer holds a bar". It always turns, but a pull along the line mostly changes the
-pace. The path keeps within 1 cm of the line for the last fifth of a second before the shared flight
-on 7,376 routines, and for the first fifth after the catch on 125, such as 91-124-93-117. On
-80-75-82-75, where the two swings nearly mirror each other, the first second is within 1 mm of
-straight. The page keeps the physics and the words. It could say that the pace changes there.
-
 **Should the traveling mosaic shrink to fit the whole line?** Its scale is fixed, and an arrow points
 to a partner who is out of the picture. All the gold fits whenever both catch, except close up. But
 some is cut off on 51% of all routines, the third caption's answer among them, and on 10% the partner
@@ -57,10 +55,6 @@ is beyond the edge at the moment they pass. To fit it, the flyers would have to 
 **Should a brush be measured exactly?** On 81 routines, hands come up to 1.2 mm inside the 12 cm
 between two measurements, and the page says "13 cm apart". On 8 of those, such as 87-89-95-91, both
 catch, so it denies a win. The page could work out the very closest point instead.
-
-**May a rope push?** They're rigid here, so a flyer who catches while moving toward the pivot is
-stopped by a push of up to 10 g. A real rope would go slack, and the line would stay straight for a
-while after the catch.
 
 ## What's proved
 
