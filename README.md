@@ -94,6 +94,7 @@ routine overflows is only tested, on every one.
 **On all 1,147,041 routines** that the sliders allow, by test/every_routine.sh, which takes about
 20 s on four cores. It runs the rules as native code, where the page runs them as JavaScript.
 
+- Every routine moves exactly as it did, with the same tiles and catches, going by a hash of them all.
 - Each flyer, until they catch or land, and each bar, until it's caught, is within 6 mm of a
   separate model made of textbook pendulums and parabolas. The model agrees on who catches and when,
   unless 6 mm of reach would decide it. It agrees on the closest gap between hands to within 12 mm,
