@@ -100,7 +100,8 @@ routine overflows is only tested, on every one.
   unless 6 mm of reach would decide it. It agrees on the closest gap between hands to within 12 mm,
   beside the 2 cm along the path that measuring ten times an instant can miss by.
 - The path turns, however slightly, at every instant after the start when one or both hold a bar,
-  unless it's the one instant between a turn to the left and a turn to the right.
+  unless it's the one instant between a turn to the left and a turn to the right. Then its pace
+  changes.
 - Nobody passes a free bar within reach, even at the instant when they let go themselves.
 - Everyone ends on the far bar or in the net, and stays over 80 cm above the floor. The net stops a
   miss at no more than 9 g. Nobody bounces out of it or slides to its end, and they finish within
@@ -113,7 +114,8 @@ routine overflows is only tested, on every one.
 
 - The net stops any drop or swing from up to 10 m at under 10 g.
 - Each caption's challenge can be won. The bends are large enough to see in those answers, and in
-  the usual routine.
+  the usual routine. The last second bows by over 15 cm in the third and sixth captions' answers,
+  11 cm in the fifth's, and 10 cm in the other two.
 - All that's drawn, and the controls. Page tests read back the flyers, the bars, the tiles, the marks
   and the figures, compare places, gaps and speeds with ones worked out separately, and drag each
   mosaic to see that the others follow. After each of their events, the clock has to be within the

@@ -1,3 +1,4 @@
+import ./address { write_routine }
 import ./rig { routine_of, usual_routine }
 import ./space { meter }
 import ./story { captions }
@@ -89,6 +90,13 @@ fn bow(performance: Performance, from: Int, to: Int) -> Int {
   strays.max() else panic("there's no path")
 }
 
+// In centimeters. Three routines can't reach 15, and are held to as many as they do.
+table least_closing_bow(routine: Str) -> Int {
+  "95-98-86-100" or "93-98-91-104" => 10
+  "93-99-91-103"                   => 11
+  else                             => 15
+}
+
 // A turn of a micrometer would pass the test of turning, and nobody would see it.
 test "the bends are large enough to see, in the usual routine and each caption's answer" {
   answers = captions.filter_map(caption => caption.challenge?.answer)
@@ -105,7 +113,7 @@ test "the bends are large enough to see, in the usual routine and each caption's
   // While both are on their own bars, and once both have arrived.
   expect bow(performance, 0, min(routine.galla.release, routine.teo.release)) > 9 * centimeter
   expect bow(performance, performance.last_instant() - 55, performance.last_instant())
-    > 10 * centimeter
+    > least_closing_bow(write_routine(routine)) * centimeter
 }
 
 test "just after a catch, Galla is no faster than a fall from her perch would make her" {

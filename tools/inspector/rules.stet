@@ -134,8 +134,9 @@ fn path_turns(scenes: [Scene]) -> Bool {
     if not Flyer.all.any(flyer => scenes[i].holds_a_bar(flyer)) { continue }
     if turn(scenes, i) != 0 { continue }
 
-    // The very middle of an S-bend can fall on an instant.
+    // The very middle of an S-bend can fall on an instant, and then the pace has to change.
     if turn(scenes, i - 1) * turn(scenes, i + 1) != -1 { return false }
+    if step_to(scenes, i).length() == step_to(scenes, i + 1).length() { return false }
   }
 
   true
@@ -143,9 +144,12 @@ fn path_turns(scenes: [Scene]) -> Bool {
 
 // It's 1 for a turn to the left, -1 for one to the right, and 0 for none.
 fn turn(scenes: [Scene], i: Int) -> Int {
-  step = scenes[i].sighting(:galla).minus(scenes[i - 1].sighting(:galla))
-  next_step = scenes[i + 1].sighting(:galla).minus(scenes[i].sighting(:galla))
+  (step, next_step) = (step_to(scenes, i), step_to(scenes, i + 1))
   (step.x * next_step.y - step.y * next_step.x).sign()
+}
+
+fn step_to(scenes: [Scene], i: Int) -> Vector {
+  scenes[i].sighting(:galla).minus(scenes[i - 1].sighting(:galla))
 }
 
 // Each end needs some room too, for dragging through the rest of the performance.

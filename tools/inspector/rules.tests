@@ -43,3 +43,13 @@ test "Galla makes a catch that she'd miss if a held bar stayed in line with its 
   routine = routine_of((94, 98), (82, 110))
   expect Performance(routine).catches(:galla) and broken_by(routine).is_empty()
 }
+
+test "the middle of an S-bend is excused from turning only because the pace changes there" {
+  var scenes = Performance(routine_of((75, 113), (84, 106))).scenes
+  expect turn(scenes, 196) == 0 and path_turns(scenes)
+
+  // Teo is moved so that he takes the same step twice, in what is still an S-bend.
+  change = step_to(scenes, 197).minus(step_to(scenes, 196))
+  for edit scene in scenes[197..] { scene.bodies.teo.at = scene.place(:teo).minus(change) }
+  expect turn(scenes, 195) * turn(scenes, 197) == -1 and not path_turns(scenes)
+}
