@@ -17,6 +17,12 @@ test "the captions go forward and back, and stop at each end" {
   expect tab.is_visible("Close enough")
 }
 
+test "the second caption says that the pace changes too" {
+  expect open_at_caption(2)
+    .texts(css("#placard p"))[0]
+    .ends_with("the path bends and the pace changes.")
+}
+
 test "the border marks the length to aim for, and reaching it is praised" {
   tab = open_at_caption(3)
   expect number(tab, "#border .aim", "width")

@@ -62,7 +62,7 @@ pub const captions: List<Caption> = [
   Caption {
     title: "Where did gravity go?",
     words: "It pulls both down alike, so neither sees the other fall. Drag past either end of the "
-      + "gold line: as soon as one holds a bar, the path bends.",
+      + "gold line: as soon as one holds a bar, the path bends and the pace changes.",
   },
   Caption {
     title: "Stay a little longer",

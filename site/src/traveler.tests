@@ -1,4 +1,4 @@
-import test_tabs { BrowserTab, css }
+import test_tabs { BrowserTab, css, open_tab }
 import ./reading { open_worked_example, is_near, number, shift, tile_start }
 
 with test_tabs
@@ -43,9 +43,11 @@ test "the gold tiles are evenly spaced along the string, and the path leaves it 
 test "the inscription says what is bending the path, or how steady the pace is" {
   tab = open_worked_example()
   tab.type("Time", "50")
-  expect tab.texts(css("#sight")) == ["Both hold a bar, and the path bends."]
+  expect tab.texts(css("#sight"))
+    == ["Both hold a bar. The path bends and the pace changes: 13.7 m/s."]
   tab.type("Time", "98")
-  expect tab.texts(css("#sight")) == ["Teo holds a bar, and the path bends."]
+  expect tab.texts(css("#sight"))
+    == ["Teo holds a bar. The path bends and the pace changes: 15.0 m/s."]
   for instant in ["99", "119"] {
     tab.type("Time", instant)
     expect tab.texts(css("#sight")) == ["Both are falling. Teo floats by at a steady 14.9 m/s."]
@@ -57,6 +59,30 @@ test "the inscription says what is bending the path, or how steady the pace is" 
   tab.type("Galla lets go at", "125")
   tab.type("Time", "230")
   expect tab.texts(css("#sight")) == ["The net has Galla and Teo."]
+}
+
+fn inscription(routine: Str, instant: Int) -> Text {
+  tab = open_tab("/?routine={routine}")
+  tab.type("Time", "{instant}")
+  tab.texts(css("#sight")).join("")
+}
+
+test "where a bend is too slight to see, the inscription shows the pace changing" {
+  expect inscription("91-124-93-117", 130) == "Both are falling. Teo floats by at a steady 3.7 m/s."
+  expect inscription("91-124-93-117", 145)
+    == "Teo holds a bar. The path bends and the pace changes: 1.1 m/s."
+  for (instant, pace) in [(0, "0.0"), (25, "4.7"), (50, "13.6")] {
+    expect inscription("80-75-82-75", instant)
+      == "Both hold a bar. The path bends and the pace changes: {pace} m/s."
+  }
+}
+
+test "the pace is the same for either viewer" {
+  tab = open_tab("/?routine=95-98-86-80")
+  tab.type("Time", "90")
+  if each(false, true) { tab.click("Travel with Teo") }
+  expect tab.texts(css("#sight"))
+    == ["Galla holds a bar. The path bends and the pace changes: 17.7 m/s."]
 }
 
 test "an arrow points to a partner who is out of the picture" {

@@ -21,9 +21,7 @@ pub fn hands(closest: Pass?) -> Text {
 
 pub fn what_is_seen(scene: Scene, viewer: Flyer) -> Text {
   if scene.both_fly() {
-    step = scene.bodies.teo.velocity.minus(scene.bodies.galla.velocity).length()
-    pace = F64(step * instants_per_second) / F64(meter)
-    return "Both are falling. {viewer.partner().title} floats by at a steady {pace.to_fixed(1)} m/s."
+    return "Both are falling. {viewer.partner().title} floats by at a steady {pace(scene)}."
   }
 
   fallen = Flyer.all.filter(flyer => scene.supports.of(flyer) == :net)
@@ -31,10 +29,18 @@ pub fn what_is_seen(scene: Scene, viewer: Flyer) -> Text {
     return "The net has {fallen.map(flyer => flyer.title).join(" and ")}."
   }
 
-  match Flyer.all.filter(flyer => scene.holds_a_bar(flyer)) {
-    [holder] => "{holder.title} holds a bar, and the path bends."
-    else => "Both hold a bar, and the path bends."
+  holding = match Flyer.all.filter(flyer => scene.holds_a_bar(flyer)) {
+    [holder] => "{holder.title} holds a bar"
+    else => "Both hold a bar"
   }
+
+  "{holding}. The path bends and the pace changes: {pace(scene)}."
+}
+
+// How fast each saw the other move, over the instant just gone.
+fn pace(scene: Scene) -> Text {
+  step = scene.bodies.teo.velocity.minus(scene.bodies.galla.velocity).length()
+  "{(F64(step * instants_per_second) / F64(meter)).to_fixed(1)} m/s"
 }
 
 expect seconds(87) == "1.74 s"
