@@ -1,6 +1,6 @@
 // Helpers that read the pictures back.
 import test_tabs { BrowserTab, css, open_tab }
-import ./point { Point }
+import ./point { Frame, Point }
 
 // The tests' places, gaps and speeds were worked out for this routine apart from the page, from a
 // pendulum and then a parabola. Galla lets go at instant 87, and Teo at 99.
@@ -16,6 +16,13 @@ pub fn shift(tab: BrowserTab, selector: Str) -> Point {
   numbers = transform.replace("translate(", "").replace(")", "")
   [x, y] = numbers.words().list().filter_map(word => word.to_float()) else panic("{transform}")
   Point(x, y)
+}
+
+// The part of the world that a drawing shows.
+pub fn view_box(tab: BrowserTab, selector: Str) -> Frame {
+  text = tab.attribute(css(selector), "viewBox") else panic("{selector} has no viewBox")
+  [left, top, width, height] = text.words().list().filter_map(word => word.to_float()) else panic("{text}")
+  Frame { left, top, width, height }
 }
 
 // Where a trail's tile for an instant begins.

@@ -1,11 +1,13 @@
 import test_tabs { BrowserTab, css, open_tab }
-import ./reading { open_worked_example, is_near, number, shift, tile_start }
+import ./reading { open_worked_example, is_near, number, shift, tile_start, view_box }
 
 with test_tabs
 
 fn drawn_at(tab: BrowserTab, name: Str) -> Point {
   shift(tab, "#traveler .world") + shift(tab, "#traveler .flyer.{name}")
 }
+
+fn shown(tab: BrowserTab) -> Frame { view_box(tab, "#traveler .scrubber") }
 
 // How far the tile for an instant lies from the string.
 fn off_the_string(tab: BrowserTab, instant: Int) -> F64 {
@@ -104,4 +106,13 @@ test "there's a spark in both pictures only once hands have brushed" {
   expect tab.count(css(".spark")) == 2
   tab.type("Time", "109")
   expect tab.count(css(".spark")) == 0
+}
+
+test "when Teo lets go early, both ends of the line are still in the picture" {
+  tab = open_tab("/")
+  tab.type("Teo lets go at", "80")
+  (start, end) = (tile_start(tab, "#traveler .trail", 98), tile_start(tab, "#traveler .trail", 122))
+  expect tab.count(css("#traveler .gold")) == 24
+  expect is_near(start, 377.0, 239.0) and is_near(end, -342.0, 593.0)
+  expect shown(tab).has(start) and shown(tab).has(end)
 }
