@@ -21,7 +21,8 @@ pub fn shift(tab: BrowserTab, selector: Str) -> Point {
 // The part of the world that a drawing shows.
 pub fn view_box(tab: BrowserTab, selector: Str) -> Frame {
   text = tab.attribute(css(selector), "viewBox") else panic("{selector} has no viewBox")
-  [left, top, width, height] = text.words().list().filter_map(word => word.to_float()) else panic("{text}")
+  [left, top, width, height] =
+    text.words().list().filter_map(word => word.to_float()) else panic("{text}")
   Frame { left, top, width, height }
 }
 

@@ -1,6 +1,7 @@
 // The second mosaic, which travels with one flyer. It draws the same world as the first, moved so
 // that this flyer is always in the middle.
 import ./backdrops { pool }
+import ./framing { usual_frame, whole_line_frame }
 import ./motion { drift, flyer_at, nearest_on }
 import ./point { Frame, Point }
 import ./rig { Flyer }
@@ -11,10 +12,13 @@ import ./trail { Trail }
 import ./troupe { Troupe }
 import ./words { what_is_seen }
 
-const whole = Frame { left: -1040.0, top: -335.0, width: 2080.0, height: 670.0 }
+live backdrop = pool(usual_frame)
 
-live backdrop = pool(whole)
-live frame = if show.is_close_up { whole.magnified(1.6, Point {}) } else { whole }
+live frame = if show.is_close_up {
+  usual_frame.magnified(1.6, Point {})
+} else {
+  whole_line_frame(show.performance)
+}
 
 pub view TravelingMosaic() {
   var viewer = Flyer.galla

@@ -1,5 +1,7 @@
 // The rules that hold only because of where the trapezes hang and how far the sliders go. They're
 // false of scenes in general, so they're tried on every routine in place of a proof.
+import /site/src/framing { whole_line_frame }
+import /site/src/motion { drift }
 import /site/src/performance { Performance }
 import /site/src/physics { gravity }
 import /site/src/rig { Flyer, Pair }
@@ -24,6 +26,7 @@ pub type Rule =
   | a_miss_comes_to_rest
   | the_path_turns
   | the_border_has_room
+  | the_whole_line_is_shown
   | flyers_follow_the_textbook
   | bars_follow_the_textbook
   | catches_follow_the_textbook
@@ -49,6 +52,7 @@ fn Rule.holds(self, performance: Performance, solos: Pair<[Snapshot]>) -> Bool {
       Flyer.all.all(flyer => performance.catches(flyer) or is_resting(last, flyer))
     :the_path_turns => path_turns(scenes)
     :the_border_has_room => border_has_room(performance)
+    :the_whole_line_is_shown => Flyer.all.all(viewer => line_is_shown(performance, viewer))
     :flyers_follow_the_textbook => always(scenes, (scene, flyer) => {
       scene.has_arrived(flyer) or is_at(scene.place(flyer), solos.of(flyer)[scene.instant].flyer)
     })
@@ -158,6 +162,20 @@ fn border_has_room(performance: Performance) -> Bool {
   performance.shared_instants().all(instant => {
     timeline.x_at(F64(instant)) >= 30.0 and timeline.x_at(F64(instant + 1)) <= border_width - 30.0
   })
+}
+
+// This follows the claims on the line and on its frame into the picture's own centimeters, which
+// are rounded.
+fn line_is_shown(performance: Performance, viewer: Flyer) -> Bool {
+  frame = whole_line_frame(performance)
+  gold = drift(performance, viewer).filter(tile => tile.metal == :gold)
+  ends = gold.map(tile => tile.from) + gold.map(tile => tile.to)
+  is_even = gold.all(tile => ((tile.to - tile.from) - (gold[0].to - gold[0].from)).length() < 1e-9)
+  is_centered = frame.point_at(0.5, 0.5).length() < 1e-9
+  has_room = ends.all(end => frame.grown(-99.999).has(end))
+  is_tight = frame.height > 670.0 and not ends.all(end => frame.grown(-100.001).has(end))
+  is_in_shape = (frame.width / frame.height).is_near(20.8 / 6.7, 1e-9)
+  is_even and is_centered and is_in_shape and has_room and (is_tight or frame.height == 670.0)
 }
 
 fn is_at(place: Vector, spot: Spot) -> Bool {

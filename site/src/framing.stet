@@ -1,0 +1,48 @@
+// How much of the world the traveling mosaic shows. It depends on the routine alone, so neither the
+// clock nor the choice of viewer can change it.
+import ./performance { Performance }
+import ./point { Frame }
+import ./rig { Flyer }
+import ./space { Vector, centimeter, meter }
+
+// From the viewer to the side and to the top, when the picture hasn't had to draw back.
+const usual_across = 1040
+const usual_up = 335
+
+pub const usual_frame = frame_for(usual_up * centimeter)
+
+pub fn whole_line_frame(performance: Performance) -> Frame { frame_for(headroom(performance)) }
+
+fn frame_for(up: Int) -> Frame {
+  height = 2.0 * F64(up) / F64(centimeter)
+  width = height * F64(usual_across) / F64(usual_up)
+  Frame { left: -width / 2.0, top: -height / 2.0, width, height }
+}
+
+// How far it is from the viewer to the top of the picture, in micrometers.
+fn headroom(performance: Performance) -> Int {
+  claim holds_the_line(result, performance)
+
+  // It never comes closer than usual, and draws back no farther than it has to.
+  claim result >= 335 * centimeter
+  claim if result > 335 * centimeter { not holds_the_line(result - 1, performance) }
+
+  usual_up * centimeter
+}
+
+// A gold tile reaches from an instant when both fly to the next instant.
+spec fn holds_the_line(up: Int, performance: Performance) -> Bool {
+  every i in 0..performance.last_instant() {
+    every viewer: Flyer {
+      if performance.scenes[i].both_fly() {
+        has_a_meter_to_spare(up, performance.scenes[i].sighting(viewer))
+          and has_a_meter_to_spare(up, performance.scenes[i + 1].sighting(viewer))
+      }
+    }
+  }
+}
+
+// The picture is always 20.8 across for each 6.7 up.
+spec fn has_a_meter_to_spare(up: Int, seen: Vector) -> Bool {
+  seen.y.abs() + meter <= up and (seen.x.abs() + meter) * 67 <= up * 208
+}
