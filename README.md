@@ -42,15 +42,16 @@ The brief leaves these open, so they're the page's own choices.
   at least 1/20 g and at most 10 g. Otherwise they fall into the net, which is a damped spring.
 - Hands brush if they come within 12 cm while both are in flight. That's measured ten times an
   instant.
+- The traveling mosaic draws back just far enough to hold the whole gold line, with a meter to spare
+  on every side. It never shows less than 20.8 m by 6.7 m, and shows that when there's no shared
+  flight. A routine has one scale, across and up, at any time and for either viewer, who stays in the
+  middle. "Close up" shows 13 m across on every routine, and may cut the line.
+- Its tilework keeps its size and fills the picture, and its pale rings are always 2 m apart. An
+  arrow points to a partner who is over 40 cm beyond its edge.
 - The marks under the sliders are brought up to date once the sliders have rested for 80 ms.
 - Slow motion runs at one speed throughout the shared flight, so a steady pace looks steady.
 
 ## Open questions
-
-**Should the traveling mosaic shrink to fit the whole line?** Its scale is fixed, and an arrow points
-to a partner who is out of the picture. All the gold fits whenever both catch, except close up. But
-some is cut off on 51% of all routines, the third caption's answer among them, and on 10% the partner
-is beyond the edge at the moment they pass. To fit it, the flyers would have to be smaller.
 
 **Should a brush be measured exactly?** On 81 routines, hands come up to 1.2 mm inside the 12 cm
 between two measurements, and the page says "13 cm apart". On 8 of those, such as 87-89-95-91, both
@@ -133,8 +134,8 @@ every routine.
 | Part | Files |
 |-|-|
 | The rules | space, physics, rig, scene, performance, dials, story, address |
-| From a performance to shapes and words | point, motion, timeline, pose, netting, words |
-| Laying tiles | tiles, backdrops, figure |
+| From a performance to shapes and words | point, motion, framing, timeline, pose, netting, words |
+| Laying tiles | tiles, backdrops, rings, figure |
 | The one routine and the one clock | show |
 | The mosaics | audience, traveler, border, which share scrubber, trail, troupe and tilework |
 | The rest of the page | app, placard, sliders, outcome, transport |

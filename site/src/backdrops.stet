@@ -12,17 +12,11 @@ pub fn tent(frame: Frame) -> List<Layer> {
   behind + crowd()
 }
 
-// The traveler's rings, with a paler one at every second meter.
-pub fn pool(frame: Frame) -> List<Layer> {
-  size = 100.0 / 6.0
-  marks = [200.0, 400.0, 600.0, 800.0, 1000.0].flat_map(
-    radius => ring(Point {}, radius, size, _ => :jade)
-  )
-  [
-    ripples(frame, Point {}, size, [:malachite, :malachite, :pine, :pine]),
-    marks.filter(tile => frame.has(tile.from)),
-    edging(frame.grown(-8.0)),
-  ]
+pub const pool_tile = 100.0 / 6.0
+
+// The ground that the traveler's pale rings are set in.
+pub fn pool(frame: Frame) -> Layer {
+  ripples(frame, Point {}, pool_tile, [:malachite, :malachite, :pine, :pine])
 }
 
 // Fills a frame with rings, which shade from the first stone to the last by mixing them.
@@ -43,7 +37,7 @@ fn ripples(frame: Frame, center: Point, size: F64, stones: [Stone]) -> List<Tile
   tiles.filter(tile => frame.grown(size).has(tile.from))
 }
 
-fn edging(frame: Frame) -> List<Tile> {
+pub fn edging(frame: Frame) -> List<Tile> {
   corners = [(0.0, 0.0), (1.0, 0.0), (1.0, 1.0), (0.0, 1.0)].map(((x, y)) => frame.point_at(x, y))
   var tiles = List<Tile>()
   for i, corner in corners {

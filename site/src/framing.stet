@@ -3,11 +3,15 @@
 import ./performance { Performance }
 import ./point { Frame }
 import ./rig { Flyer }
+import ./scene { Scene }
 import ./space { Vector, centimeter, meter }
 
-// From the viewer to the side and to the top, when the picture hasn't had to draw back.
+// Centimeters from the viewer to the side and to the top, when the picture hasn't had to draw back.
 const usual_across = 1040
 const usual_up = 335
+
+// The room that's left on every side of the gold line.
+const spare = meter
 
 pub const usual_frame = frame_for(usual_up * centimeter)
 
@@ -21,18 +25,34 @@ fn frame_for(up: Int) -> Frame {
 
 // How far it is from the viewer to the top of the picture, in micrometers.
 fn headroom(performance: Performance) -> Int {
-  claim holds_the_line(result, performance)
+  claim holds_the_line(result, performance, performance.last_instant())
 
   // It never comes closer than usual, and draws back no farther than it has to.
   claim result >= 335 * centimeter
-  claim if result > 335 * centimeter { not holds_the_line(result - 1, performance) }
+  claim if result > 335 * centimeter { not holds_the_line(result - 1, performance, performance.last_instant()) }
 
-  usual_up * centimeter
+  var up = usual_up * centimeter
+  for instant in 0..performance.last_instant() {
+    invariant holds_the_line(up, performance, instant)
+
+    (scene, next) = (performance.scenes[instant], performance.scenes[instant + 1])
+    if scene.both_fly() { up = max(up, max(headroom_at(scene), headroom_at(next))) }
+  }
+
+  up
+}
+
+// Teo sees just the opposite of what Galla does, which takes the same room.
+fn headroom_at(scene: Scene) -> Int {
+  seen = scene.sighting(:galla)
+  max(seen.y.abs() + spare, ((seen.x.abs() + spare) * usual_up).ceil_div(usual_across))
 }
 
 // A gold tile reaches from an instant when both fly to the next instant.
-spec fn holds_the_line(up: Int, performance: Performance) -> Bool {
-  every i in 0..performance.last_instant() {
+spec fn holds_the_line(up: Int, performance: Performance, until: Int) -> Bool {
+  require until < performance.scenes.size
+
+  every i in 0..until {
     every viewer: Flyer {
       if performance.scenes[i].both_fly() {
         has_a_meter_to_spare(up, performance.scenes[i].sighting(viewer))

@@ -181,3 +181,14 @@ test "where the arcs cross, a flyer follows a drag on any part of them" {
     expect tab.value("Time") == "{instant + 10}"
   }
 }
+
+test "drawn back, a drag still goes to the tile under the pointer" {
+  tab = open_tab("/?routine=95-98-86-80")
+  if each(false, true) { tab.click("Travel with Teo") }
+  first = tile_start(tab, "#traveler .trail", 98)
+  last =
+    tile_start(tab, "#traveler .trail", 121).toward(tile_start(tab, "#traveler .trail", 122), 0.5)
+  press(tab, "traveler", first.x, first.y)
+  tab.point_at(mosaic("traveler"), last.x, last.y)
+  expect tab.texts(css("#clock")) == ["2.42 s"]
+}

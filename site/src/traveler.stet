@@ -1,24 +1,27 @@
 // The second mosaic, which travels with one flyer. It draws the same world as the first, moved so
 // that this flyer is always in the middle.
-import ./backdrops { pool }
+import ./backdrops { edging, pool, pool_tile }
 import ./framing { usual_frame, whole_line_frame }
 import ./motion { drift, flyer_at, nearest_on }
 import ./point { Frame, Point }
 import ./rig { Flyer }
+import ./rings { PaleRings }
 import ./scrubber { Scrubber }
 import ./show
+import ./tiles { Layer }
 import ./tilework { Backdrop }
 import ./trail { Trail }
 import ./troupe { Troupe }
 import ./words { what_is_seen }
 
-live backdrop = pool(usual_frame)
+live ground: List<Layer> = [pool(usual_frame)]
+live rim: List<Layer> = [edging(usual_frame.grown(-8.0))]
 
-live frame = if show.is_close_up {
-  usual_frame.magnified(1.6, Point {})
-} else {
-  whole_line_frame(show.performance)
-}
+// The tilework keeps its size on the wall, so it's only laid once. The world is drawn over it in a
+// frame of its own, which is some number of times as large.
+live wall = if show.is_close_up { usual_frame.magnified(1.6, Point {}) } else { usual_frame }
+live frame = if show.is_close_up { @wall } else { whole_line_frame(show.performance) }
+live drawn_back = @frame.height / @wall.height
 
 pub view TravelingMosaic() {
   var viewer = Flyer.galla
@@ -26,7 +29,9 @@ pub view TravelingMosaic() {
   live steps = drift(show.performance, @viewer)
 
   <figure id="traveler" class="mosaic" class.weightless={show.scene.both_fly()}>
-    <Backdrop frame={@frame} layers={@backdrop}/>
+    <Backdrop frame={@wall} layers={@ground}/>
+    <PaleRings frame={@frame} tile_size={pool_tile * @drawn_back}/>
+    <Backdrop frame={@wall} layers={@rim}/>
     <Scrubber
       frame={@frame}
       label="The path of {@viewer.partner().title}, as {@viewer.title} sees it"
@@ -50,7 +55,8 @@ view TautString(viewer: Flyer) {
   first = show.shared_instants.first() else return
   start = Point.of(show.performance.scenes[first].sighting(viewer))
   step = Point.of(show.performance.scenes[first + 1].sighting(viewer)) - start
-  (from, to) = (start - step * 200.0, start + step * 200.0)
+  past_the_edge = Point.polar(2.0 * @frame.width, step.angle())
+  (from, to) = (start - past_the_edge, start + past_the_edge)
 
   <line class="string" x1={from.x} y1={from.y} x2={to.x} y2={to.y}/>
 }
@@ -62,10 +68,15 @@ view OutOfSight(partner: Flyer, eye: Point) {
   if @frame.grown(40.0).has(seen) { return }
 
   // It stays above the inscription.
-  at = seen * min((@frame.width / 2.0 - 110.0) / seen.x.abs(), 0.25 * @frame.height / seen.y.abs())
+  at = seen * min(
+    (@frame.width / 2.0 - 110.0 * @drawn_back) / seen.x.abs(),
+    0.25 * @frame.height / seen.y.abs(),
+  )
 
   <g class="out-of-sight {partner.name}" transform="translate({at.x} {at.y})">
-    <path d="M50-14l44 14l-44 14l10-14z" transform="rotate({-seen.angle()})"/>
-    <text>"{(seen.length() / 100.0).to_fixed(0)} m"</text>
+    <g transform="scale({@drawn_back})">
+      <path d="M50-14l44 14l-44 14l10-14z" transform="rotate({-seen.angle()})"/>
+      <text>"{(seen.length() / 100.0).to_fixed(0)} m"</text>
+    </g>
   </g>
 }

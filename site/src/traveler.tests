@@ -116,3 +116,69 @@ test "when Teo lets go early, both ends of the line are still in the picture" {
   expect is_near(start, 377.0, 239.0) and is_near(end, -342.0, 593.0)
   expect shown(tab).has(start) and shown(tab).has(end)
 }
+
+// In meters, across and then from top to bottom.
+fn extent(tab: BrowserTab) -> Text {
+  "{(shown(tab).width / 100.0).to_fixed(1)} by {(shown(tab).height / 100.0).to_fixed(1)}"
+}
+
+test "a routine has one scale, at any time and for either viewer, and close up it has the usual one" {
+  set_time_limit(120s)
+  (routine, tiles, expected) = each(
+    ("95-98-86-100", 35, "20.8 by 6.7"),
+    ("95-97-94-125", 0, "20.8 by 6.7"),
+    ("95-98-86-80", 24, "43.1 by 13.9"),
+    ("95-125-85-86", 16, "53.4 by 17.2"),
+    ("93-110-91-99", 68, "28.0 by 9.0"),
+  )
+  tab = open_tab("/?routine={routine}")
+  if each(false, true) { tab.click("Travel with Teo") }
+  expect tab.count(css("#traveler .gold")) == tiles
+  for instant in ["0", "102", tab.attribute("Time", "max") else panic("time has no end")] {
+    tab.type("Time", instant)
+    expect extent(tab) == expected and shown(tab).point_at(0.5, 0.5) == Point {}
+  }
+
+  tab.click("Close up")
+  expect shown(tab) == Frame { left: -650.0, top: -209.375, width: 1300.0, height: 418.75 }
+}
+
+test "the tilework fills the picture at any scale, with a pale ring every 2 m out to the corners" {
+  set_time_limit(120s)
+  (release, is_close_up, rings) = each((125, false, 5), (86, false, 14), (86, true, 3))
+  tab = open_tab("/?routine=95-125-85-100")
+  tab.type("Teo lets go at", "{release}")
+  if is_close_up { tab.click("Close up") }
+  picture = tab.bounding_box(css("#traveler .scrubber"))
+  expect (picture.width / picture.height).is_near(shown(tab).width / shown(tab).height, 0.001)
+  for tiles in tab.bounding_boxes(css("#traveler .backdrop .tilework")) {
+    expect tiles.x <= picture.x and tiles.x + tiles.width >= picture.x + picture.width
+    expect tiles.y <= picture.y and tiles.y + tiles.height >= picture.y + picture.height
+  }
+
+  expect tab.bounding_box(css(".pale-rings")) == picture
+    and view_box(tab, ".pale-rings") == shown(tab)
+  path = tab.attribute(css(".pale-rings .jade"), "d") else panic("there are no rings")
+  tops = path.words().list().filter_map(word => word.strip_prefix("0,-")?.to_int())
+  expect tops == List.filled_by(rings, i => 200 + 200 * i)
+}
+
+test "drawn back, the arrow is as large as ever, and waits for the picture's new edge" {
+  tab = open_tab("/")
+  tab.type("Time", "0")
+  usual_height = tab.bounding_box(css(".out-of-sight text")).height
+  tab.type("Teo lets go at", "80")
+  tab.type("Time", "0")
+  expect tab.bounding_box(css(".out-of-sight text")).height.is_near(usual_height, 1.0)
+  expect shift(tab, ".out-of-sight").x > 1900.0
+
+  tab.type("Time", "60")
+  expect drawn_at(tab, "teo").x > 1500.0 and tab.count(css(".out-of-sight")) == 0
+}
+
+test "the string crosses the whole picture, even at the slowest pace" {
+  tab = open_tab("/?routine=95-125-82-125")
+  for (x, y) in [("x1", "y1"), ("x2", "y2")] {
+    expect not shown(tab).has(Point(number(tab, ".string", x), number(tab, ".string", y)))
+  }
+}
