@@ -182,3 +182,36 @@ test "the string crosses the whole picture, even at the slowest pace" {
     expect not shown(tab).has(Point(number(tab, ".string", x), number(tab, ".string", y)))
   }
 }
+
+fn covers_the_line(tab: BrowserTab, selector: Str) -> Bool {
+  tiles = tab.bounding_boxes(css("#traveler .gold"))
+  tab.bounding_boxes(css(selector)).any(box => tiles.any(tile => tile.overlaps(box)))
+}
+
+const writing = "#traveler :is(figcaption, p, button)"
+
+test "drawn back the farthest, no words or button cover a gold tile" {
+  set_time_limit(120s)
+  tab = open_tab("/?routine=95-125-85-86")
+  tab.resize(each(1280, 390), 800)
+  expect not covers_the_line(tab, writing)
+  tab.click("Travel with Teo")
+  expect not covers_the_line(tab, writing)
+}
+
+test "the inscription doesn't cover the line once it has grown to give the pace" {
+  tab = open_tab("/?routine=95-98-86-80")
+  tab.resize(1280, 800)
+  tab.type("Time", "90")
+  expect not covers_the_line(tab, writing)
+  tab.click("Travel with Teo")
+  expect not covers_the_line(tab, writing)
+}
+
+test "the arrow's distance doesn't cover a line that runs to the side of the picture" {
+  tab = open_tab("/?routine=94-76-78-75")
+  tab.type("Time", "30")
+  expect not covers_the_line(tab, ".out-of-sight text")
+  tab.click("Travel with Teo")
+  expect not covers_the_line(tab, ".out-of-sight text")
+}
