@@ -29,7 +29,9 @@ fn headroom(performance: Performance) -> Int {
 
   // It never comes closer than usual, and draws back no farther than it has to.
   claim result >= 335 * centimeter
-  claim if result > 335 * centimeter { not holds_the_line(result - 1, performance, performance.last_instant()) }
+  claim if result > 335 * centimeter {
+    not holds_the_line(result - 1, performance, performance.last_instant())
+  }
 
   var up = usual_up * centimeter
   for instant in 0..performance.last_instant() {

@@ -14,7 +14,11 @@ pub view PaleRings(frame: Frame, tile_size: F64) {
   <svg class="pale-rings" viewBox={frame.view_box()} stroke-width={tile} aria-hidden="true">
     <path class="mortar" d={@circles} stroke-width={tile + 2.0 * joint}/>
     <path class="jade" d={@circles} stroke-dasharray="{tile} {joint}"/>
-    <path class="light-jade" d={@circles} stroke-dasharray="{tile} {joint} {tile} {two_skipped} {tile} {two_skipped}"/>
+    <path
+      class="light-jade"
+      d={@circles}
+      stroke-dasharray="{tile} {joint} {tile} {two_skipped} {tile} {two_skipped}"
+    />
   </svg>
 }
 

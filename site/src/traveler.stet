@@ -1,5 +1,6 @@
 // The second mosaic, which travels with one flyer. It draws the same world as the first, moved so
 // that this flyer is always in the middle.
+import ./arrow { arrow_place }
 import ./backdrops { edging, pool, pool_tile }
 import ./framing { usual_frame, whole_line_frame }
 import ./motion { drift, flyer_at, nearest_on }
@@ -64,14 +65,7 @@ view TautString(viewer: Flyer) {
 // An arrow at the edge, which points to a partner who is beyond it.
 view OutOfSight(partner: Flyer, eye: Point) {
   seen = flyer_at(show.performance, partner, show.time) - eye
-
-  if @frame.grown(40.0).has(seen) { return }
-
-  // It stays above the inscription.
-  at = seen * min(
-    (@frame.width / 2.0 - 110.0 * @drawn_back) / seen.x.abs(),
-    0.25 * @frame.height / seen.y.abs(),
-  )
+  at = arrow_place(@frame, @drawn_back, seen) else return
 
   <g class="out-of-sight {partner.name}" transform="translate({at.x} {at.y})">
     <g transform="scale({@drawn_back})">

@@ -215,3 +215,22 @@ test "the arrow's distance doesn't cover a line that runs to the side of the pic
   tab.click("Travel with Teo")
   expect not covers_the_line(tab, ".out-of-sight text")
 }
+
+// The line can be anywhere in the picture, so there's no safe place inside it.
+test "at any width, the writing covers neither the picture nor itself, and doesn't move them" {
+  set_time_limit(120s)
+  tab = open_tab("/?routine=95-98-86-80")
+  for width in [390, 640, 896, 1280, 1920] {
+    tab.resize(width, 800)
+    parts = css("#traveler .scrubber, #play")
+    before = tab.bounding_boxes(parts)
+
+    // These have the longest inscription and the shortest.
+    for instant in ["90", "150"] {
+      tab.type("Time", instant)
+      boxes = tab.bounding_boxes(css("{writing}, .scrubber, .transport"))
+      for i, box in boxes { expect not boxes[..i].any(other => other.overlaps(box)) }
+      expect tab.bounding_boxes(parts) == before
+    }
+  }
+}

@@ -1,9 +1,11 @@
 // The rules that hold only because of where the trapezes hang and how far the sliders go. They're
 // false of scenes in general, so they're tried on every routine in place of a proof.
+import /site/src/arrow { arrow_place }
 import /site/src/framing { whole_line_frame }
-import /site/src/motion { drift }
+import /site/src/motion { Step, drift }
 import /site/src/performance { Performance }
 import /site/src/physics { gravity }
+import /site/src/point { Point }
 import /site/src/rig { Flyer, Pair }
 import /site/src/scene { Scene, Support }
 import /site/src/space { Vector, centimeter, instants_per_second, meter }
@@ -27,6 +29,7 @@ pub type Rule =
   | the_path_turns
   | the_border_has_room
   | the_whole_line_is_shown
+  | the_arrow_keeps_off_the_line
   | flyers_follow_the_textbook
   | bars_follow_the_textbook
   | catches_follow_the_textbook
@@ -53,6 +56,7 @@ fn Rule.holds(self, performance: Performance, solos: Pair<[Snapshot]>) -> Bool {
     :the_path_turns => path_turns(scenes)
     :the_border_has_room => border_has_room(performance)
     :the_whole_line_is_shown => Flyer.all.all(viewer => line_is_shown(performance, viewer))
+    :the_arrow_keeps_off_the_line => Flyer.all.all(viewer => arrow_is_clear(performance, viewer))
     :flyers_follow_the_textbook => always(scenes, (scene, flyer) => {
       scene.has_arrived(flyer) or is_at(scene.place(flyer), solos.of(flyer)[scene.instant].flyer)
     })
@@ -176,6 +180,28 @@ fn line_is_shown(performance: Performance, viewer: Flyer) -> Bool {
   is_tight = frame.height > 670.0 and not ends.all(end => frame.grown(-100.001).has(end))
   is_in_shape = (frame.width / frame.height).is_near(20.8 / 6.7, 1e-9)
   is_even and is_centered and is_in_shape and has_room and (is_tight or frame.height == 670.0)
+}
+
+// At the usual scale, the arrow's words are within 44 cm of their place, and its head is within
+// 26 cm of a point 72 cm on. Both have to be in the picture, and off a line that's 28 cm wide.
+fn arrow_is_clear(performance: Performance, viewer: Flyer) -> Bool {
+  frame = whole_line_frame(performance)
+  size = frame.height / 670.0
+  steps = drift(performance, viewer)
+  gold = steps.filter(tile => tile.metal == :gold)
+  steps.all(step => {
+    words = arrow_place(frame, size, step.from) else return true
+    head = words.toward(step.from, 72.0 * size / (step.from - words).length())
+    not frame.has(step.from) and [(words, 44.0), (head, 26.0)].all(((center, radius)) => {
+      frame.grown(-radius * size).has(center) and distance_to(gold, center) >= radius * size + 14.0
+    })
+  })
+}
+
+fn distance_to(gold: [Step], point: Point) -> F64 {
+  from = gold.first()?.from else return F64.infinity()
+  along = gold[gold.size - 1].to - from
+  (from + along * ((point - from).dot(along) / along.dot(along)).clamp(0.0, 1.0) - point).length()
 }
 
 fn is_at(place: Vector, spot: Spot) -> Bool {
