@@ -48,6 +48,8 @@ The brief leaves these open, so they're the page's own choices.
   middle. "Close up" shows 13 m across on every routine, and may cut the line.
 - Its tilework keeps its size and fills the picture, and its pale rings are always 2 m apart. An
   arrow points to a partner who is over 40 cm beyond its edge.
+- Its title, inscription and button are outside the picture, and the arrow steps aside for the gold
+  line, except close up. So no words cover a gold tile.
 - The marks under the sliders are brought up to date once the sliders have rested for 80 ms.
 - Slow motion runs at one speed throughout the shared flight, so a steady pace looks steady.
 
@@ -134,7 +136,7 @@ every routine.
 | Part | Files |
 |-|-|
 | The rules | space, physics, rig, scene, performance, dials, story, address |
-| From a performance to shapes and words | point, motion, framing, timeline, pose, netting, words |
+| From a performance to shapes and words | point, motion, framing, arrow, timeline, pose, netting, words |
 | Laying tiles | tiles, backdrops, rings, figure |
 | The one routine and the one clock | show |
 | The mosaics | audience, traveler, border, which share scrubber, trail, troupe and tilework |

@@ -6,7 +6,6 @@
   --gold: #f2c14e;
   --pale-gold: #ffe08a;
   --grout: #0d0f1a;
-  --plaque: #0d0f1ad9;
   --ivory: #f1e7d0;
   --font-heading: "Iowan Old Style", "Palatino Linotype", Palatino, Georgia, "Liberation Serif", serif;
   --thumb: 16px;

@@ -20,6 +20,13 @@ test "the three mosaics and the sliders can all be seen at once" {
   }
 }
 
+test "at 1280 by 800, the page needs no scrolling" {
+  tab = open_tab("/?routine=95-125-85-86")
+  tab.resize(1280, 800)
+  page = tab.bounding_box(css("main"))
+  expect page.y + page.height <= 800.0 and not tab.overflows_horizontally(css("html"))
+}
+
 // These have the longest border, no border at all, the hardest landing and the hardest catch.
 test "all three mosaics show the same instant of an extreme routine" {
   set_time_limit(120s)

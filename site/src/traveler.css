@@ -1,9 +1,23 @@
 .string { stroke: var(--pale-gold); stroke-width: 2; opacity: 0.55 }
 
-#sight, button { position: absolute; margin: 0 }
-#sight { inset: auto 0.9rem 0.9rem auto; pointer-events: none; padding: 0.1rem 0.5rem; background: var(--plaque); font: italic 1rem var(--font-heading) }
+/* The line can be anywhere in the picture, so the writing has a row of its own. That has room for
+   two lines, so that a longer inscription doesn't move a picture that's being dragged. */
+#traveler {
+  container-type: inline-size;
+  display: grid;
+  grid-template: "title sight button" minmax(1.85rem, auto) "picture picture picture" / 8.75rem minmax(0, 1fr) auto;
+  align-items: center;
+}
+
+.picture { grid-area: picture; position: relative }
+#traveler figcaption { grid-area: title; position: static; translate: none; padding: 0 0.25rem }
+#sight { grid-area: sight; margin: 0 0.5rem; font: italic 0.9rem/1 var(--font-heading); text-align: center }
 .weightless #sight { color: var(--pale-gold) }
-button { inset: 0.9rem 0.9rem auto auto }
+button { grid-area: button; margin: 0 }
+
+@container (width >= 50rem) {
+  #sight { font-size: 1rem }
+}
 
 /* While both fall, the tent fades, and there is only the other. */
 .weightless { --rigging: 0.3 }
@@ -12,7 +26,8 @@ button { inset: 0.9rem 0.9rem auto auto }
 .out-of-sight text { dominant-baseline: central }
 
 @media (width < 40rem) {
-  #traveler { padding-bottom: 2.3rem }
-  #sight { inset: auto 8.5rem 0 0.25rem; height: 2.2rem; align-content: center; font-size: 0.85rem; line-height: 1.1 }
-  button { inset: auto 0.75rem 0.1rem auto }
+  #traveler { grid-template: "title title" 1.2rem "picture picture" "sight button" minmax(2.3rem, auto) / minmax(0, 1fr) auto; padding-top: 0 }
+  #traveler figcaption { text-align: center }
+  #sight { margin-left: 0.75rem; font-size: 0.85rem; line-height: 1.1; text-align: start }
+  button { margin-right: 0.75rem }
 }

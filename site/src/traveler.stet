@@ -3,7 +3,7 @@
 import ./arrow { arrow_place }
 import ./backdrops { edging, pool, pool_tile }
 import ./framing { usual_frame, whole_line_frame }
-import ./motion { drift, flyer_at, nearest_on }
+import ./motion { Step, drift, flyer_at, nearest_on }
 import ./point { Frame, Point }
 import ./rig { Flyer }
 import ./rings { PaleRings }
@@ -30,20 +30,22 @@ pub view TravelingMosaic() {
   live steps = drift(show.performance, @viewer)
 
   <figure id="traveler" class="mosaic" class.weightless={show.scene.both_fly()}>
-    <Backdrop frame={@wall} layers={@ground}/>
-    <PaleRings frame={@frame} tile_size={pool_tile * @drawn_back}/>
-    <Backdrop frame={@wall} layers={@rim}/>
-    <Scrubber
-      frame={@frame}
-      label="The path of {@viewer.partner().title}, as {@viewer.title} sees it"
-      on.pull={show.seek(nearest_on(@steps, value, show.time).time)}
-    >
-      <TautString viewer={@viewer}/>
-      <Trail steps={@steps}/>
-      <g class="world" transform="translate({-@eye.x} {-@eye.y})"><Troupe/></g>
-      <OutOfSight partner={@viewer.partner()} eye={@eye}/>
-    </Scrubber>
     <figcaption>"As {@viewer.title} sees it"</figcaption>
+    <div class="picture">
+      <Backdrop frame={@wall} layers={@ground}/>
+      <PaleRings frame={@frame} tile_size={pool_tile * @drawn_back}/>
+      <Backdrop frame={@wall} layers={@rim}/>
+      <Scrubber
+        frame={@frame}
+        label="The path of {@viewer.partner().title}, as {@viewer.title} sees it"
+        on.pull={show.seek(nearest_on(@steps, value, show.time).time)}
+      >
+        <TautString viewer={@viewer}/>
+        <Trail steps={@steps}/>
+        <g class="world" transform="translate({-@eye.x} {-@eye.y})"><Troupe/></g>
+        <OutOfSight partner={@viewer.partner()} eye={@eye} steps={@steps}/>
+      </Scrubber>
+    </div>
     <p id="sight">{what_is_seen(show.scene, @viewer)}</p>
     <button class="small" on.click={@viewer = @viewer.partner()}>
       "Travel with {@viewer.partner().title}"
@@ -63,9 +65,12 @@ view TautString(viewer: Flyer) {
 }
 
 // An arrow at the edge, which points to a partner who is beyond it.
-view OutOfSight(partner: Flyer, eye: Point) {
+view OutOfSight(partner: Flyer, eye: Point, steps: [Step]) {
+  // Close up, there's no room for it to step aside.
+  live avoided = steps.filter(step => step.metal == :gold and not show.is_close_up)
+
   seen = flyer_at(show.performance, partner, show.time) - eye
-  at = arrow_place(@frame, @drawn_back, seen) else return
+  at = arrow_place(@frame, @drawn_back, seen, @avoided) else return
 
   <g class="out-of-sight {partner.name}" transform="translate({at.x} {at.y})">
     <g transform="scale({@drawn_back})">

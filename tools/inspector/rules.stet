@@ -190,7 +190,7 @@ fn arrow_is_clear(performance: Performance, viewer: Flyer) -> Bool {
   steps = drift(performance, viewer)
   gold = steps.filter(tile => tile.metal == :gold)
   steps.all(step => {
-    words = arrow_place(frame, size, step.from) else return true
+    words = arrow_place(frame, size, step.from, gold) else return true
     head = words.toward(step.from, 72.0 * size / (step.from - words).length())
     not frame.has(step.from) and [(words, 44.0), (head, 26.0)].all(((center, radius)) => {
       frame.grown(-radius * size).has(center) and distance_to(gold, center) >= radius * size + 14.0

@@ -53,3 +53,7 @@ test "the middle of an S-bend is excused from turning only because the pace chan
   for edit scene in scenes[197..] { scene.bodies.teo.at = scene.place(:teo).minus(change) }
   expect turn(scenes, 195) * turn(scenes, 197) == -1 and not path_turns(scenes)
 }
+
+test "the arrow stays in the picture when it steps aside at the very edge" {
+  expect broken_by(routine_of((94, 80), (75, 75))).is_empty()
+}
