@@ -1,4 +1,4 @@
-import test_tabs { BrowserTab, css }
+import test_tabs { BrowserTab, css, open_tab }
 import ./reading { open_worked_example, number }
 
 with test_tabs
@@ -42,6 +42,15 @@ test "a brush only wins if both reach the far bar" {
 
   tab.type("Galla lets go at", "95")
   tab.type("Teo lets go at", "97")
+  expect tab.is_visible("Thirty years. His hand is warm.")
+}
+
+test "hands that come within 11.96 cm brush, with the spark, and that wins" {
+  tab = open_tab("/?routine=87-89-95-91")
+  for _ in 1..5 { tab.click("Next") }
+  expect tab.count(css("#border .tile")) == 38
+  expect tab.texts(css("#outcome dd")) == ["brush", "catches", "catches"]
+  expect tab.texts(css("#clock")) == ["2.12 s"] and tab.count(css(".spark")) == 2
   expect tab.is_visible("Thirty years. His hand is warm.")
 }
 

@@ -39,6 +39,14 @@ test "if Teo lets go early, only he misses, and he comes to rest in the net" {
   expect shift(tab, "#audience .flyer.galla").y < -360.0
 }
 
+// Carried back, the line would pass within 1 cm.
+test "hands that are already parting as the second lets go are closest just then" {
+  tab = open_tab("/?routine=95-101-89-114")
+  expect tab.count(css("#border .tile")) == 14 and tab.count(css(".spark")) == 0
+  expect tab.texts(css("#outcome dd"))[0] == "28 cm apart"
+    and tab.texts(css("#clock")) == ["2.28 s"]
+}
+
 test "if one lands before the other lets go, their hands never pass" {
   tab = open_worked_example()
   tab.type("Galla lets go at", "75")
