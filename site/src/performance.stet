@@ -1,4 +1,5 @@
 // A routine played out from the perches to the end. All three mosaics are drawn from one of these.
+import ./approach { Share, is_within }
 import ./rig { Flyer, Routine }
 import ./scene { Scene, opening_scene }
 import ./space { Vector, centimeter }
@@ -120,6 +121,20 @@ pub fn Performance.hand_gap(self, instant: Int, tenths: Int) -> Int {
   from = between_hands(@scenes[instant])
   to = between_hands(@scenes[instant + 1])
   from.plus(to.minus(from).scaled(tenths, 10)).length()
+}
+
+// At any moment of the shared flight, up to and including the first catch or landing.
+pub spec fn Performance.hands_come_within(self, distance: Int) -> Bool {
+  any instant in 0..@last_instant() {
+    @scenes[instant].both_fly() and any share: Share {
+      is_within(
+        distance,
+        between_hands(@scenes[instant]),
+        between_hands(@scenes[instant + 1]),
+        share,
+      )
+    }
+  }
 }
 
 fn between_hands(scene: Scene) -> Vector {

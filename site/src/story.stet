@@ -14,13 +14,7 @@ pub fn Aim.is_met(self, performance: Performance) -> Bool {
     result == every flyer: Flyer { performance.catches(flyer) }
   }
 
-  claim if self == :brush {
-    result == any i in 0..performance.last_instant() {
-      any tenths in 0..10 {
-        performance.scenes[i].both_fly() and performance.hand_gap(i, tenths) <= 12 * centimeter
-      }
-    }
-  }
+  claim if self == :brush { result == performance.hands_come_within(12 * centimeter) }
 
   // Nobody is praised for a catch while one of the two lies in the net.
   claim if self == :both_catch and result {

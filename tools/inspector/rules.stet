@@ -30,6 +30,7 @@ pub type Rule =
   | the_border_has_room
   | the_whole_line_is_shown
   | the_arrow_keeps_off_the_line
+  | the_pass_is_the_very_closest
   | flyers_follow_the_textbook
   | bars_follow_the_textbook
   | catches_follow_the_textbook
@@ -57,6 +58,7 @@ fn Rule.holds(self, performance: Performance, solos: Pair<[Snapshot]>) -> Bool {
     :the_border_has_room => border_has_room(performance)
     :the_whole_line_is_shown => Flyer.all.all(viewer => line_is_shown(performance, viewer))
     :the_arrow_keeps_off_the_line => Flyer.all.all(viewer => arrow_is_clear(performance, viewer))
+    :the_pass_is_the_very_closest => pass_is_exact(performance)
     :flyers_follow_the_textbook => always(scenes, (scene, flyer) => {
       scene.has_arrived(flyer) or is_at(scene.place(flyer), solos.of(flyer)[scene.instant].flyer)
     })
@@ -193,15 +195,30 @@ fn arrow_is_clear(performance: Performance, viewer: Flyer) -> Bool {
     words = arrow_place(frame, size, step.from, gold) else return true
     head = words.toward(step.from, 72.0 * size / (step.from - words).length())
     not frame.has(step.from) and [(words, 44.0), (head, 26.0)].all(((center, radius)) => {
-      frame.grown(-radius * size).has(center) and distance_to(gold, center) >= radius * size + 14.0
+      room = nearest_on_line(gold, center).map(((_, distance)) => distance) else F64.infinity()
+      frame.grown(-radius * size).has(center) and room >= radius * size + 14.0
     })
   })
 }
 
-fn distance_to(gold: [Step], point: Point) -> F64 {
-  from = gold.first()?.from else return F64.infinity()
-  along = gold[gold.size - 1].to - from
-  (from + along * ((point - from).dot(along) / along.dot(along)).clamp(0.0, 1.0) - point).length()
+// When the gold line is nearest to a point, and how near that is.
+fn nearest_on_line(gold: [Step], point: Point) -> (F64, F64)? {
+  first = try gold.first()
+  along = gold[gold.size - 1].to - first.from
+  share = ((point - first.from).dot(along) / along.dot(along)).clamp(0.0, 1.0)
+  off = first.from + along * share - point
+  (F64(first.instant) + share * F64(gold.size), off.dot(off).sqrt())
+}
+
+// Their hands would meet if Galla saw Teo 150 cm ahead and 80 cm below. So they're closest where
+// the gold line is nearest to that, and the gap is only rounded up to a micrometer.
+fn pass_is_exact(performance: Performance) -> Bool {
+  gold = drift(performance, :galla).filter(tile => tile.metal == :gold)
+  pass = performance.closest_pass() else return gold.is_empty()
+  (time, gap) = nearest_on_line(gold, Point(150.0, 80.0)) else return false
+  pass.time().is_near(time, 1e-9)
+    and -1e-9 <= F64(pass.gap) / 1e4 - gap <= 1e-4
+    and pass.is_brush() == (gap <= 12.0)
 }
 
 fn is_at(place: Vector, spot: Spot) -> Bool {
@@ -218,11 +235,9 @@ fn catch_agrees(scenes: [Scene], flyer: Flyer, solos: Pair<[Snapshot]>) -> Bool 
   soonest <= caught <= latest
 }
 
-// The page measures ten times an instant, so it can be up to 2 cm along the path from the very
-// closest point.
 fn gap_agrees(performance: Performance, solos: Pair<[Snapshot]>) -> Bool {
   gaps = performance.shared_instants().map(instant => least_gap(solos.galla, solos.teo, instant))
   least = gaps.min() else return performance.closest_pass() is none
   pass = performance.closest_pass() else return false
-  least - 2.0 * tolerance <= F64(pass.gap) / 1e6 <= (least + 2.0 * tolerance).hypot(0.02)
+  (F64(pass.gap) / 1e6).is_near(least, 2.0 * tolerance)
 }
