@@ -40,8 +40,9 @@ The brief leaves these open, so they're the page's own choices.
 - A flyer catches the far bar as soon as it's within 90 cm, if their partner has left it, even at
   that very instant. Their arms then brake them as their weight takes them out to full stretch, with
   at least 1/20 g and at most 10 g. Otherwise they fall into the net, which is a damped spring.
-- Hands brush if they come within 12 cm while both are in flight. That's measured ten times an
-  instant.
+- Hands brush just if they come within 12 cm at some moment from the second release up to the first
+  catch or landing. The very closest that they come is the moment they pass, for the clock and the
+  spark. A wider gap is rounded up to a centimeter.
 - The traveling mosaic draws back just far enough to hold the whole gold line, with a meter to spare
   on every side. It never shows less than 20.8 m by 6.7 m, and shows that when there's no shared
   flight. A routine has one scale, across and up, at any time and for either viewer, who stays in the
@@ -52,12 +53,6 @@ The brief leaves these open, so they're the page's own choices.
   line, except close up. So no words cover a gold tile.
 - The marks under the sliders are brought up to date once the sliders have rested for 80 ms.
 - Slow motion runs at one speed throughout the shared flight, so a steady pace looks steady.
-
-## Open questions
-
-**Should a brush be measured exactly?** On 81 routines, hands come up to 1.2 mm inside the 12 cm
-between two measurements, and the page says "13 cm apart". On 8 of those, such as 87-89-95-91, both
-catch, so it denies a win. The page could work out the very closest point instead.
 
 ## What's proved
 
@@ -83,11 +78,16 @@ routine overflows is only tested, on every one.
   run unbroken from the second cue.
 - The lists that the arcs and the line are drawn from have the performance's own places at each
   instant, and are gold just while both are in flight. Scaling them for the picture is only tested.
-- The pass that's reported has the least of the measured gaps between their hands. The measuring is
-  only tested.
+- The traveling mosaic's height leaves a meter to spare around every gold tile's middle line, for
+  either viewer. It's the least that does, or 6.7 m if that's more. Turning it into the picture's
+  frame is only tested.
+- The gap that's reported is the very least between their hands at any moment of the shared flight,
+  rounded up to a micrometer, and they're that close at the moment that's reported. Between two
+  instants, each is taken to see the other move steadily. Where the hands are on the flyers, and the
+  words for the gap, are only tested.
 - "50 tiles" is met just if they share at least that many instants, and so on for 60; "both catch"
-  just if each does; and "hands brush" just if a measured gap is 12 cm or less. A challenge is won
-  just if all its aims are met.
+  just if each does; and "hands brush" just if they come within 12 cm at any such moment. A challenge
+  is won just if all its aims are met.
 - The list that a slider's marks are drawn from has one for each setting, which says who catches
   there. Changing one setting of a routine leaves the other three alone.
 - A routine reads back from the text that's written for the address.
@@ -100,8 +100,7 @@ routine overflows is only tested, on every one.
 - Every routine moves exactly as it did, with the same tiles and catches, going by a hash of them all.
 - Each flyer, until they catch or land, and each bar, until it's caught, is within 6 mm of a
   separate model made of textbook pendulums and parabolas. The model agrees on who catches and when,
-  unless 6 mm of reach would decide it. It agrees on the closest gap between hands to within 12 mm,
-  beside the 2 cm along the path that measuring ten times an instant can miss by.
+  unless 6 mm of reach would decide it. It agrees on the closest gap between hands to within 12 mm.
 - The path turns, however slightly, at every instant after the start when one or both hold a bar,
   unless it's the one instant between a turn to the left and a turn to the right. Then its pace
   changes.
@@ -111,6 +110,9 @@ routine overflows is only tested, on every one.
   3 cm of their resting depth, at under 0.5 m/s. A swing never passes 3 g, nor a catch 10 g.
 - Nobody ever has the speed to rise 4 cm above their own perch.
 - Ropes keep their length, and a held bar stays within a meter of its flyer.
+- The gold tiles are in a straight line, evenly spaced and inside the traveling mosaic's frame, for
+  either viewer. At each whole instant, any arrow is inside the frame and clear of them.
+- The moment they pass and the gap agree with ones that are worked out separately from the gold line.
 - The border has room for every tile. The longest has 88.
 
 **On chosen or generated cases.**
@@ -135,7 +137,7 @@ every routine.
 
 | Part | Files |
 |-|-|
-| The rules | space, physics, rig, scene, performance, dials, story, address |
+| The rules | space, approach, physics, rig, scene, performance, dials, story, address |
 | From a performance to shapes and words | point, motion, framing, arrow, timeline, pose, netting, words |
 | Laying tiles | tiles, backdrops, rings, figure |
 | The one routine and the one clock | show |

@@ -1,5 +1,5 @@
 // A routine played out from the perches to the end. All three mosaics are drawn from one of these.
-import ./approach { Share, is_within }
+import ./approach { Approach, Share, closest_approach, is_within }
 import ./rig { Flyer, Routine }
 import ./scene { Scene, opening_scene }
 import ./space { Vector, centimeter }
@@ -79,62 +79,63 @@ pub fn Performance.shared_instants(self) -> List<Int> {
   shared
 }
 
-// How far apart the outstretched hands are, some tenths of the way from an instant to the next. The
+// How far apart the outstretched hands are, some share of the way from an instant to the next. The
 // flyers close by about 25 cm in an instant, so whole instants would step over a touch.
-pub data Pass { instant: Int, tenths: Int, gap: Int }
+pub data Pass { instant: Int, share: Share, gap: Int }
 
-pub fn Pass.time(self) -> F64 { F64(@instant) + F64(@tenths) / 10.0 }
+pub fn Pass.time(self) -> F64 { F64(@instant) + F64(@share.part) / F64(@share.whole) }
 pub fn Pass.is_brush(self) -> Bool { @gap <= brushing_distance }
 
 // The moment they pass, which is when their hands are closest while both are in flight.
 pub fn Performance.closest_pass(self) -> Pass? {
   claim (result is none) == every i in 0..@last_instant() { not @scenes[i].both_fly() }
   claim if result is some(pass) {
-    0 <= pass.instant < @last_instant()
-      and 0 <= pass.tenths < 10
-      and @scenes[pass.instant].both_fly()
-      and pass.gap == @hand_gap(pass.instant, pass.tenths)
-  }
-
-  claim if result is some(pass) {
-    every i in 0..@last_instant() {
-      every tenths in 0..10 {
-        if @scenes[i].both_fly() { pass.gap <= @hand_gap(i, tenths) }
-      }
-    }
+    @hands_are_within(pass.gap, pass.instant, pass.share)
+      and every less in 0..pass.gap { not @hands_come_within(less) }
   }
 
   var closest: Pass? = none
   for instant in 0..@last_instant() {
-    if not @scenes[instant].both_fly() { continue }
-    for tenths in 0..10 {
-      gap = @hand_gap(instant, tenths)
-      if closest is some(pass) and pass.gap <= gap { continue }
-      closest = Pass { instant, tenths, gap }
+    invariant (closest is none) == every i in 0..instant { not @scenes[i].both_fly() }
+    invariant if closest is some(pass) {
+      @hands_are_within(pass.gap, pass.instant, pass.share) and every less in 0..pass.gap {
+        every i in 0..instant {
+          every other: Share { not @hands_are_within(less, i, other) }
+        }
+      }
     }
+
+    if not @scenes[instant].both_fly() { continue }
+    Approach { share, gap } =
+      closest_approach(between_hands(@scenes[instant]), between_hands(@scenes[instant + 1]))
+
+    // Two gaps may round alike, and then the later is the closer if the hands are still closing.
+    if closest is some(pass) and (pass.gap < gap or (pass.gap == gap and share.part == 0)) {
+      continue
+    }
+
+    closest = Pass { instant, share, gap }
   }
 
   closest
 }
 
-pub fn Performance.hand_gap(self, instant: Int, tenths: Int) -> Int {
-  from = between_hands(@scenes[instant])
-  to = between_hands(@scenes[instant + 1])
-  from.plus(to.minus(from).scaled(tenths, 10)).length()
-}
-
 // At any moment of the shared flight, up to and including the first catch or landing.
 pub spec fn Performance.hands_come_within(self, distance: Int) -> Bool {
   any instant in 0..@last_instant() {
-    @scenes[instant].both_fly() and any share: Share {
-      is_within(
-        distance,
-        between_hands(@scenes[instant]),
-        between_hands(@scenes[instant + 1]),
-        share,
-      )
-    }
+    any share: Share { @hands_are_within(distance, instant, share) }
   }
+}
+
+pub spec fn Performance.hands_are_within(self, distance: Int, instant: Int, share: Share) -> Bool {
+  0 <= instant < @last_instant()
+    and @scenes[instant].both_fly()
+    and is_within(
+      distance,
+      between_hands(@scenes[instant]),
+      between_hands(@scenes[instant + 1]),
+      share,
+    )
 }
 
 fn between_hands(scene: Scene) -> Vector {

@@ -11,6 +11,7 @@ pub data Vector { x: Int = 0, y: Int = 0 }
 
 pub fn Vector.plus(self, other: Vector) -> Vector { Vector { x: @x + other.x, y: @y + other.y } }
 pub fn Vector.minus(self, other: Vector) -> Vector { Vector { x: @x - other.x, y: @y - other.y } }
+pub fn Vector.dot(self, other: Vector) -> Int { @x * other.x + @y * other.y }
 pub fn Vector.length(self) -> Int { (@x * @x + @y * @y).isqrt() }
 
 pub fn Vector.scaled(self, times: Int, over: Int) -> Vector {

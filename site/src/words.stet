@@ -1,4 +1,5 @@
 // How the page writes its measurements.
+import ./approach { Share }
 import ./dials { Dial }
 import ./performance { Pass }
 import ./rig { Flyer }
@@ -44,5 +45,5 @@ fn pace(scene: Scene) -> Text {
 }
 
 expect seconds(87) == "1.74 s"
-expect hands(Pass { instant: 0, tenths: 0, gap: 120_000 }) == "brush"
-expect hands(Pass { instant: 0, tenths: 0, gap: 120_001 }) == "13 cm apart"
+expect hands(Pass { instant: 0, share: Share { part: 0, whole: 1 }, gap: 120_000 }) == "brush"
+expect hands(Pass { instant: 0, share: Share { part: 0, whole: 1 }, gap: 120_001 }) == "13 cm apart"
