@@ -192,3 +192,15 @@ test "drawn back, a drag still goes to the tile under the pointer" {
   tab.point_at(mosaic("traveler"), last.x, last.y)
   expect tab.texts(css("#clock")) == ["2.42 s"]
 }
+
+test "dragging Galla back along her arc, past her perch, reaches the start" {
+  tab = open_tab("/")
+  press(tab, "audience", -70.0, -740.0)
+  for instant in [80, 40, 10] {
+    on_the_way = tile_start(tab, "#audience [data-flyer=galla]", instant)
+    tab.point_at(mosaic("audience"), on_the_way.x, on_the_way.y)
+  }
+
+  tab.point_at(mosaic("audience"), -1290.0, -1020.0)
+  expect tab.texts(css("#clock")) == ["0.00 s"]
+}
