@@ -1,0 +1,54 @@
+import ./rig { Routine }
+
+type Percent = Int where 0 <= it <= 100
+type Centimeters = Int where -100 <= it <= 100
+
+// The four trails that can be dragged along.
+fn trails(routine: Routine) -> List<List<Step>> {
+  performance = Performance(routine)
+  Flyer.all.map(flyer => arc(performance, flyer))
+    + Flyer.all.map(viewer => drift(performance, viewer))
+}
+
+fn place_on(steps: [Step], time: F64) -> Point {
+  step = steps[time.floor().to_int_clamped(0, steps.size - 1)]
+  step.from.toward(step.to, time - F64(step.instant))
+}
+
+test "a drag past the start of any trail reaches the start" (routine: Routine, past: Percent) {
+  for steps in trails(routine) {
+    pointer = steps[0].from + Point.polar(F64(past), (steps[0].from - steps[0].to).angle())
+    for now in [0.0, 1.0, 10.0, 110.0] { expect nearest_on(steps, pointer, now).time == 0.0 }
+  }
+}
+
+test "a drag never stops short of the pointer, however slow the trail is there" (
+  routine: Routine,
+  from: Percent,
+  to: Percent,
+  x: Centimeters,
+  y: Centimeters,
+) {
+  for steps in trails(routine) {
+    end = F64(steps.size)
+    pointer = place_on(steps, end * F64(to) / 100.0) + Point(F64(x), F64(y))
+    time = nearest_on(steps, pointer, end * F64(from) / 100.0).time
+    for nearby in [max(time - 0.01, 0.0), min(time + 0.01, end)] {
+      expect (place_on(steps, time) - pointer).length()
+        <= (place_on(steps, nearby) - pointer).length() + 1e-9
+    }
+  }
+}
+
+test "where a trail doubles back, a drag keeps to the stretch that it's on" {
+  corners = [Point(0.0, 0.0), Point(50.0, 0.0), Point(99.0, 0.0), Point(50.0, 1.0), Point(0.0, 1.0)]
+  steps = List.filled_by(4, i => Step {
+    instant: i,
+    from: corners[i],
+    to: corners[i + 1],
+    metal: :pewter,
+  })
+
+  expect nearest_on(steps, Point(25.0, 1.0), 0.0).time == 0.5
+  expect nearest_on(steps, Point(25.0, 0.0), 4.0).time == 3.5
+}
