@@ -51,6 +51,8 @@ The brief leaves these open, so they're the page's own choices.
   arrow points to a partner who is over 40 cm beyond its edge.
 - Its title, inscription and button are outside the picture, and the arrow steps aside for the gold
   line, except close up. So no words cover a gold tile.
+- A drag goes to the place on a trail that's nearest the pointer, right back to 0.00 s. Where a trail
+  passes one spot twice, it keeps to the stretch that's nearer in time.
 - The marks under the sliders are brought up to date once the sliders have rested for 80 ms.
 - Slow motion runs at one speed throughout the shared flight, so a steady pace looks steady.
 
@@ -125,7 +127,10 @@ routine overflows is only tested, on every one.
   and the figures, compare places, gaps and speeds with ones worked out separately, and drag each
   mosaic to see that the others follow. After each of their events, the clock has to be within the
   performance. The backdrops and the flyers' looks were only checked by eye.
-- One pointer holds the clock at a time, and a drag takes the flyer that it begins on.
+- One pointer holds the clock at a time, and a drag takes the flyer that it begins on. It never stops
+  short of the pointer, and reaches the start of any trail.
+- The traveling mosaic's writing is outside its picture at five widths, its tilework fills it, and the
+  page fits a screen of 1280 by 800.
 - A routine survives a reload, and Back recovers one that a button has replaced.
 
 No rule is left to a check as the page runs, apart from Stet's own guards on ranges and overflow.

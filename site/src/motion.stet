@@ -100,15 +100,34 @@ pub data Nearest { time: F64, cost: F64 }
 
 // The time that someone means, when they point near a trail.
 pub fn nearest_on(steps: [Step], point: Point, now: F64) -> Nearest {
-  var best = Nearest { time: now, cost: F64.infinity() }
-  for step in steps {
-    along = step.to - step.from
-    share = ((point - step.from).dot(along) / max(along.dot(along), 0.001)).clamp(0.0, 1.0)
-    time = F64(step.instant) + share
-    distance = (point - step.from.toward(step.to, share)).length()
-    cost = distance + (time - now).abs() * cost_of_an_instant
-    if cost < best.cost { best = Nearest { time, cost } }
+  var at = 0, least = F64.infinity()
+  for i, step in steps {
+    cost = step.distance_to(point) + (step.time_nearest(point) - now).abs() * cost_of_an_instant
+    if cost < least { (at, least) = (i, cost) }
   }
 
-  best
+  // The cost only picks a stretch of the trail, since it would hold the clock back wherever tiles
+  // are short. Along that stretch, the pointer alone decides.
+  for way in [-1, 1] {
+    while steps.get(at + way) is some(next)
+        and next.distance_to(point) < steps[at].distance_to(point) {
+      at += way
+    }
+  }
+
+  Nearest { time: steps[at].time_nearest(point), cost: least }
+}
+
+fn Step.time_nearest(self, point: Point) -> F64 { F64(@instant) + @share_nearest(point) }
+
+fn Step.distance_to(self, point: Point) -> F64 {
+  (point - @from.toward(@to, @share_nearest(point))).length()
+}
+
+// How far along the tile its nearest place to a point is, from 0 to 1.
+fn Step.share_nearest(self, point: Point) -> F64 {
+  if @to == @from { return 0.0 }
+
+  along = @to - @from
+  ((point - @from).dot(along) / along.dot(along)).clamp(0.0, 1.0)
 }

@@ -1,4 +1,4 @@
-import ./rig { Routine }
+import ./rig { Routine, routine_of }
 
 type Percent = Int where 0 <= it <= 100
 type Centimeters = Int where -100 <= it <= 100
@@ -22,6 +22,18 @@ test "a drag past the start of any trail reaches the start" (routine: Routine, p
   }
 }
 
+// A drag from some way through each trail, to a point that's beside another place on it.
+fn stops_short(routine: Routine, from: Percent, to: Percent, aside: Point) -> Bool {
+  trails(routine).any(steps => {
+    end = F64(steps.size)
+    pointer = place_on(steps, end * F64(to) / 100.0) + aside
+    time = nearest_on(steps, pointer, end * F64(from) / 100.0).time
+    distance = (place_on(steps, time) - pointer).length()
+    nearby = [max(time - 0.01, 0.0), min(time + 0.01, end)]
+    nearby.any(other => (place_on(steps, other) - pointer).length() + 1e-9 < distance)
+  })
+}
+
 test "a drag never stops short of the pointer, however slow the trail is there" (
   routine: Routine,
   from: Percent,
@@ -29,15 +41,11 @@ test "a drag never stops short of the pointer, however slow the trail is there" 
   x: Centimeters,
   y: Centimeters,
 ) {
-  for steps in trails(routine) {
-    end = F64(steps.size)
-    pointer = place_on(steps, end * F64(to) / 100.0) + Point(F64(x), F64(y))
-    time = nearest_on(steps, pointer, end * F64(from) / 100.0).time
-    for nearby in [max(time - 0.01, 0.0), min(time + 0.01, end)] {
-      expect (place_on(steps, time) - pointer).length()
-        <= (place_on(steps, nearby) - pointer).length() + 1e-9
-    }
-  }
+  expect not stops_short(routine, from, to, Point(F64(x), F64(y)))
+}
+
+test "inside a bend, a drag goes to the nearer of two tiles that both face the pointer" {
+  expect not stops_short(routine_of((75, 122), (91, 75)), 0, 1, Point(-99.0, 0.0))
 }
 
 test "where a trail doubles back, a drag keeps to the stretch that it's on" {
