@@ -6,7 +6,9 @@ const spacing = 200
 // since cutting them by hand for each routine would slow the sliders.
 pub view PaleRings(frame: Frame, tile_size: F64) {
   live count = frame.point_at(0.0, 0.0).length().to_int_clamped() / spacing
-  live circles = List.filled_by(@count, i => circle((i + 1) * spacing)).join(" ")
+  live circles = List
+    .filled_by(@count, i => arcs(F64((i + 1) * spacing), frame.height / 2.0 + tile_size))
+    .join(" ")
 
   (tile, joint) = (0.87 * tile_size, 0.13 * tile_size)
   two_skipped = joint + 2.0 * tile_size
@@ -22,8 +24,11 @@ pub view PaleRings(frame: Frame, tile_size: F64) {
   </svg>
 }
 
-// As it's written in an SVG path, which takes two arcs.
-fn circle(radius: Int) -> Text {
+// The two sides of a circle, as far up and down as this. A browser spends time even on dashes that
+// are out of the picture.
+fn arcs(radius: F64, up: F64) -> Text {
+  y = min(radius, up)
+  x = (radius * radius - y * y).sqrt()
   arc = "A{radius},{radius} 0 0 0"
-  "M0,{radius} {arc} 0,-{radius} {arc} 0,{radius}"
+  "M{x},{y} {arc} {x},{-y} M{-x},{-y} {arc} {-x},{y}"
 }

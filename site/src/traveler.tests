@@ -159,8 +159,13 @@ test "the tilework fills the picture at any scale, with a pale ring every 2 m ou
   expect tab.bounding_box(css(".pale-rings")) == picture
     and view_box(tab, ".pale-rings") == shown(tab)
   path = tab.attribute(css(".pale-rings .jade"), "d") else panic("there are no rings")
-  tops = path.words().list().filter_map(word => word.strip_prefix("0,-")?.to_int())
-  expect tops == List.filled_by(rings, i => 200 + 200 * i)
+  radii = path.words().list().filter_map(word => word.cut(',').0.strip_prefix("A")?.to_int())
+
+  // Each is drawn as two arcs, and the outermost reaches as far to either side of the viewer.
+  expect radii == List.filled_by(2 * rings, i => 200 + i / 2 * 200)
+  drawn = tab.bounding_box(css(".pale-rings .jade"))
+  expect (drawn.x + drawn.width / 2.0).is_near(picture.x + picture.width / 2.0, 1.0)
+  expect (drawn.width / picture.width * shown(tab).width).is_near(F64(rings * 400), 5.0)
 }
 
 test "drawn back, the arrow is as large as ever, and waits for the picture's new edge" {
