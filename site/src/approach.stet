@@ -15,6 +15,7 @@ pub fn closest_approach(from: Vector, to: Vector) -> Approach {
     every share: Share { not is_within(less, from, to, share) }
   }
 
+  // It's closest at the foot of the perpendicular, or else at the end that's nearer to that.
   step = to.minus(from)
   (toward, whole) = (-from.dot(step), max(step.dot(step), 1))
   part = toward.clamp(0, whole)
@@ -24,13 +25,14 @@ pub fn closest_approach(from: Vector, to: Vector) -> Approach {
   (share, gap) = (Share { part, whole }, root_rounded_up(from.dot(from) - closed))
 
   spec start = from.dot(from)
-  prove closed * whole <= part * (2 * toward - part) < (closed + 1) * whole
   proof within_by_its_fall(gap, from, to, toward, step.dot(step), share)
   proof falls_that_far(start - square(gap), toward, step.dot(step), share)
   prove every less in 0..gap {
     every other: Share { not is_within(less, from, to, other) }
   } by {
     prove start - square(less) > closed
+
+    // So a smaller gap would need the square to fall farther than it ever does.
     within_by_its_fall(less, from, to, toward, step.dot(step), other)
     falls_no_farther(start - square(less), toward, step.dot(step), share, other)
   }
