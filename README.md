@@ -21,7 +21,7 @@ It's written in Stet, whose pages are experimental. This one has only been tried
 
 ## The rules
 
-The brief leaves these open, so they're the page's own choices.
+The brief leaves these open, so they're the owner's later rules and the page's own choices.
 
 - An instant is 1/50 s. The physics counts in whole micrometers, with gravity of 9.81 m/s² and no
   air. It moves each flyer by the forces on that flyer alone, and never aims for a line.
@@ -97,9 +97,9 @@ routine overflows is only tested, on every one.
 ## What's only tested
 
 **On all 1,147,041 routines** that the sliders allow, by test/every_routine.sh, which takes about
-20 s on four cores. It runs the rules as native code, where the page runs them as JavaScript.
+40 s on four cores. It runs the rules as native code, where the page runs them as JavaScript.
 
-- Every routine moves exactly as it did, with the same tiles and catches, going by a hash of them all.
+- Every routine keeps its agreed motion, tiles and catches, going by a recorded hash of them all.
 - Each flyer, until they catch or land, and each bar, until it's caught, is within 6 mm of a
   separate model made of textbook pendulums and parabolas. The model agrees on who catches and when,
   unless 6 mm of reach would decide it. It agrees on the closest gap between hands to within 12 mm.
@@ -130,7 +130,7 @@ routine overflows is only tested, on every one.
 - One pointer holds the clock at a time, and a drag takes the flyer that it begins on. It never stops
   short of the pointer, and reaches the start of any trail.
 - The traveling mosaic's writing is outside its picture at five widths, its tilework fills it, and the
-  page fits a screen of 1280 by 800.
+  page fits a screen of 1280 by 800. How quick the sliders are was only measured by hand.
 - A routine survives a reload, and Back recovers one that a button has replaced.
 
 No rule is left to a check as the page runs, apart from Stet's own guards on ranges and overflow.
