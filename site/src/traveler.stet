@@ -74,7 +74,7 @@ view OutOfSight(partner: Flyer, eye: Point, steps: [Step]) {
 
   <g class="out-of-sight {partner.name}" transform="translate({at.x} {at.y})">
     <g transform="scale({@drawn_back})">
-      <path d="M50-14l44 14l-44 14l10-14z" transform="rotate({-seen.angle()})"/>
+      <path d="M50-14l44 14l-44 14l10-14z" transform="rotate({-(seen - at).angle()})"/>
       <text>"{(seen.length() / 100.0).to_fixed(0)} m"</text>
     </g>
   </g>

@@ -221,6 +221,14 @@ test "the arrow's distance doesn't cover a line that runs to the side of the pic
   expect not covers_the_line(tab, ".out-of-sight text")
 }
 
+test "an arrow that has stepped aside still points at the partner" {
+  tab = open_tab("/?routine=94-76-78-75")
+  tab.type("Time", "70")
+  turn = tab.attribute(css(".out-of-sight path"), "transform") else panic("it isn't turned")
+  clockwise = turn.replace("rotate(", "").replace(")", "").to_float() else panic("{turn}")
+  expect (drawn_at(tab, "teo") - shift(tab, ".out-of-sight")).angle().is_near(-clockwise, 0.01)
+}
+
 // The line can be anywhere in the picture, so there's no safe place inside it.
 test "at any width, the writing covers neither the picture nor itself, and doesn't move them" {
   set_time_limit(120s)
