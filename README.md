@@ -6,9 +6,10 @@ other float by in a straight line. And a border has one tile for each instant th
 flight.
 
 Set how high each starts and when each lets go. Drag any mosaic to move time in all three, or use
-Play and the time slider, which also work from the keyboard. Six captions lead you to lengthen the
-border, and to make their hands brush while both still catch. The marks under a slider say who would
-catch at each setting, and the address keeps your routine, so you can send it to someone. The
+Play and the time slider, which also work from the keyboard. Turn on "Ghosts" to see where each would
+go without gravity, and that both fall equally far below that. Seven captions lead you to lengthen
+the border, and to make their hands brush while both still catch. The marks under a slider say who
+would catch at each setting, and the address keeps your routine, so you can send it to someone. The
 browser's Back undoes a change to it.
 
 It's written in Stet, whose pages are experimental. This one has only been tried in Chromium.
@@ -55,6 +56,31 @@ The brief leaves these open, so they're the owner's later rules and the page's o
   passes one spot twice, it keeps to the stretch that's nearer in time.
 - The marks under the sliders are brought up to date once the sliders have rested for 80 ms.
 - Slow motion runs at one speed throughout the shared flight, so a steady pace looks steady.
+- In the audience's mosaic, lone flight is gold, but as fine as the swing's trail.
+
+### The ghosts
+
+- "Ghosts" is off at first, and flipping it never moves or stops the clock. The address keeps it, as
+  `ghosts=on`. The browser's Back and Forward leave it alone.
+- At the second release, a ghost parts from each flyer, along the tangent to their arc and at their
+  speed at that very moment. It takes the same step at every instant to the end, through bars and
+  the net. So a flyer in the air is ½ × 9.81 × t² meters below it. Between two instants, both are
+  drawn moving steadily. With no shared flight there are no ghosts.
+- The audience's mosaic shows each ghost, and a plumb line to its flyer until they catch or land.
+  Like an arc, its track is there at any time, and is lit as far as the clock.
+- With the switch on, that mosaic draws back just enough to leave a meter above the highest ghost's
+  middle, up to and including the first catch or landing. It never shows less than 11.3 m from the
+  floor up. A routine has one scale, across and up, at any time. The tent shrinks with the rig, and
+  night sky fills the rest. "Close up" is the same with ghosts as without.
+- Its inscription gives the fall at the clock's instant, to the nearest centimeter, halves up. That
+  and its title have a row above the picture, with the switch on or off, so no words cover a ghost
+  and nothing moves when it's flipped.
+- A press on a flyer takes the flyer. Any other takes a ghost if that or its track is nearer than
+  any flyer or arc. The drag then keeps to the track, back to the second release at most.
+- The traveling mosaic shows the partner's ghost where the viewer's ghost would see it, in a halo.
+  It's behind the partner and the gold tiles, may leave the picture, and changes nothing else there.
+- Reaching the caption "Switch it off", or its "Show me", turns the switch on. Leaving it, either
+  way, puts the switch back as it was on arrival.
 
 ## What's proved
 
