@@ -28,6 +28,28 @@ test "each arc is laid where its flyer goes, and is lit as far as the clock" {
   expect tab.count(css("#audience [data-flyer=teo] .gold")) == 21
 }
 
+// The browser finds what's under the pointer from the same shapes that it paints.
+fn is_as_wide_as(tab: BrowserTab, name: Str, instant: Int, width: F64) -> Bool {
+  trail = "#audience [data-flyer={name}]"
+  (from, to) = (tile_start(tab, trail, instant), tile_start(tab, trail, instant + 1))
+  edge = from.toward(to, 0.5) + Point.polar(width / 2.0, (to - from).angle() + 90.0)
+  tab.point_at(css("#audience .scrubber"), edge.x, edge.y)
+  tab.count(css("{trail} line:hover")) == 1
+}
+
+test "lone flight is gold, but as fine as the swing" {
+  tab = open_tab("/?routine=95-97-94-125")
+  tab.resize(2560, 1600)
+  tab.click("Close up")
+  tab.type("Time", "0")
+  expect tab.count(css("#audience .gold")) == 0
+  for (instant, metal) in [(80, "pewter"), (110, "thin_gold")] {
+    expect tab.count(css("[data-flyer=galla] .{metal}:nth-of-type({instant + 1})")) == 1
+    expect is_as_wide_as(tab, "galla", instant, 7.0)
+      and not is_as_wide_as(tab, "galla", instant, 11.0)
+  }
+}
+
 // Galla starts 6.08 m left of her pivot and 1.2 m below it, and the bar is 5.3 / 6.2 of the way.
 test "on the perch, a bar hangs between its pivot and its flyer" {
   tab = open_worked_example()
@@ -65,7 +87,6 @@ test "each flyer starts on their own perch, facing the other" {
   }
 }
 
-// The browser finds what's under the pointer from the same shapes that it paints.
 fn is_on_the_spark(tab: BrowserTab, radius: F64, angle: F64) -> Bool {
   at = shift(tab, "#audience .flyer.galla") + Point(75.0, 40.0) + Point.polar(radius, angle)
   tab.point_at(css("#audience .scrubber"), at.x, at.y)

@@ -2,6 +2,6 @@
 line { stroke: var(--leaf); stroke-dasharray: 0 0.8 8.4 0.8 }
 
 .gold { stroke-width: 28 }
-.thin_gold { stroke-width: 15 }
-.pewter { stroke: #c3d3e6; stroke-width: 9; stroke-opacity: 0.35 }
+.thin_gold, .pewter { stroke-width: 9 }
+.pewter { stroke: #c3d3e6; stroke-opacity: 0.35 }
 .pewter.lit { stroke-opacity: 0.65 }
