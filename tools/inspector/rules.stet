@@ -2,6 +2,7 @@
 // false of scenes in general, so they're tried on every routine in place of a proof.
 import /site/src/arrow { arrow_place }
 import /site/src/framing { whole_line_frame }
+import /site/src/ghosts { ghosts_of }
 import /site/src/motion { Step, drift }
 import /site/src/performance { Performance }
 import /site/src/physics { gravity }
@@ -15,6 +16,9 @@ import ./textbook { Snapshot, Spot, catch_instant, least_gap, reach }
 // How far the page may be from the textbook, in meters. By the end of a long flight, moving in
 // whole instants has cost it up to 3.8 mm, and counting in whole micrometers another 1.4.
 const tolerance = 0.006
+
+// A ghost flies on for seconds longer, so it strays farther.
+const ghost_tolerance = 0.02
 
 pub type Rule =
   | ropes_keep_their_length
@@ -35,6 +39,7 @@ pub type Rule =
   | bars_follow_the_textbook
   | catches_follow_the_textbook
   | the_gap_follows_the_textbook
+  | ghosts_follow_the_textbook
 
 pub fn broken_rules(performance: Performance, solos: Pair<[Snapshot]>) -> List<Rule> {
   Rule.all.filter(rule => not rule.holds(performance, solos))
@@ -68,6 +73,7 @@ fn Rule.holds(self, performance: Performance, solos: Pair<[Snapshot]>) -> Bool {
     })
     :catches_follow_the_textbook => Flyer.all.all(flyer => catch_agrees(scenes, flyer, solos))
     :the_gap_follows_the_textbook => gap_agrees(performance, solos)
+    :ghosts_follow_the_textbook => ghosts_agree(performance, solos)
   }
 }
 
@@ -221,8 +227,8 @@ fn pass_is_exact(performance: Performance) -> Bool {
     and pass.is_brush() == (gap <= 12.0)
 }
 
-fn is_at(place: Vector, spot: Spot) -> Bool {
-  spot.is_within(tolerance, Spot { x: F64(place.x) / 1e6, y: F64(place.y) / 1e6 })
+fn is_at(place: Vector, spot: Spot, within: F64 = tolerance) -> Bool {
+  spot.is_within(within, Spot { x: F64(place.x) / 1e6, y: F64(place.y) / 1e6 })
 }
 
 // The catch comes no sooner than it would with slightly longer arms, and no later than with
@@ -240,4 +246,14 @@ fn gap_agrees(performance: Performance, solos: Pair<[Snapshot]>) -> Bool {
   least = gaps.min() else return performance.closest_pass() is none
   pass = performance.closest_pass() else return false
   (F64(pass.gap) / 1e6).is_near(least, 2.0 * tolerance)
+}
+
+// Each ghost is followed from the second cue to the very end.
+fn ghosts_agree(performance: Performance, solos: Pair<[Snapshot]>) -> Bool {
+  ghosts = ghosts_of(performance) else return performance.shared_instants().is_empty()
+  cue = max(performance.routine.galla.release, performance.routine.teo.release)
+  always(performance.scenes[cue..], (scene, flyer) => {
+    expected = solos.of(flyer)[cue].ghost(scene.instant - cue) else return false
+    is_at(ghosts.place(flyer, scene.instant), expected, within: ghost_tolerance)
+  })
 }

@@ -35,7 +35,7 @@ test "the textbook notices a cue that's one instant late" {
   broken = judged_against(routine_of((95, 99), (86, 100)), routine_of((95, 98), (86, 100)))
   expect broken == [
     :flyers_follow_the_textbook, :bars_follow_the_textbook, :catches_follow_the_textbook,
-    :the_gap_follows_the_textbook,
+    :the_gap_follows_the_textbook, :ghosts_follow_the_textbook,
   ]
 }
 

@@ -20,8 +20,14 @@ pub fn Spot.is_within(self, distance: F64, other: Spot) -> Bool {
   (@x - other.x).powi(2) + (@y - other.y).powi(2) <= distance * distance
 }
 
-// Where a flyer and their own bar are at one instant.
-pub data Snapshot { flyer: Spot, bar: Spot, has_let_go: Bool }
+// Where a flyer and their own bar are at one instant. They have let go if there's a flight, which is
+// their velocity in the air.
+pub data Snapshot { flyer: Spot, bar: Spot, flight: Spot? = none }
+
+// Where the flyer would be, this many instants later, if gravity were switched off now.
+pub fn Snapshot.ghost(self, instants: Int) -> Spot? {
+  @flyer + (try @flight) * (F64(instants) * instant)
+}
 
 // The angle is in radians, to the right of straight down.
 type Pendulum { pivot_x: F64, length: F64, angle: F64, spin: F64 = 0.0 }
@@ -29,6 +35,8 @@ type Pendulum { pivot_x: F64, length: F64, angle: F64, spin: F64 = 0.0 }
 fn Pendulum.spot(self) -> Spot {
   Spot { x: @pivot_x + @length * @angle.sin(), y: pivot_height - @length * @angle.cos() }
 }
+
+fn Pendulum.velocity(self) -> Spot { Spot { x: @angle.cos(), y: @angle.sin() } * (@length * @spin) }
 
 fn Pendulum.acceleration(self) -> F64 { -gravity / @length * @angle.sin() }
 
@@ -47,8 +55,7 @@ fn Pendulum.swung(self, seconds: F64) -> Pendulum {
 
 // Where the bob is, this long after its string is cut.
 fn Pendulum.flung(self, seconds: F64) -> Spot {
-  velocity = Spot { x: @angle.cos(), y: @angle.sin() } * (@length * @spin)
-  @spot() + velocity * seconds - Spot { x: 0.0, y: gravity * seconds * seconds / 2.0 }
+  @spot() + @velocity() * seconds - Spot { x: 0.0, y: gravity * seconds * seconds / 2.0 }
 }
 
 // What one flyer and their bar would do at each instant, with no partner and no net. The page's
@@ -62,7 +69,7 @@ pub fn solo(flyer: Flyer, part: Part) -> List<Snapshot> {
   var bar = Pendulum { pivot_x, length: rope, angle: body.angle }
   var snapshots = List<Snapshot>()
   for _ in 0..part.release {
-    snapshots.push(Snapshot { flyer: body.spot(), bar: bar.spot(), has_let_go: false })
+    snapshots.push(Snapshot { flyer: body.spot(), bar: bar.spot() })
     limbs = bar.spot() - body.spot()
     body = body.swung(instant)
     aim = body.spot() + limbs * 0.8
@@ -74,8 +81,9 @@ pub fn solo(flyer: Flyer, part: Part) -> List<Snapshot> {
   bar.spin = bar.spin / 3.0 + bar.acceleration() * instant / 2.0
   on_cue = perched.swung(F64(part.release) * instant)
   for since in 0..=last_instant - part.release {
-    flung = on_cue.flung((F64(since) + 0.5) * instant)
-    snapshots.push(Snapshot { flyer: flung, bar: bar.spot(), has_let_go: true })
+    seconds = (F64(since) + 0.5) * instant
+    flight = on_cue.velocity() - Spot { x: 0.0, y: gravity * seconds }
+    snapshots.push(Snapshot { flyer: on_cue.flung(seconds), bar: bar.spot(), flight })
     bar = bar.swung(instant)
   }
 
@@ -86,7 +94,7 @@ pub fn solo(flyer: Flyer, part: Part) -> List<Snapshot> {
 pub fn catch_instant(own: [Snapshot], partners: [Snapshot], arms: F64) -> Int? {
   for now in 0..=last_instant {
     if own[now].flyer.y <= net_height { return none }
-    is_free = own[now].has_let_go and partners[now].has_let_go
+    is_free = own[now].flight is not none and partners[now].flight is not none
     if is_free and own[now].flyer.is_within(arms, partners[now].bar) { return now }
   }
 
