@@ -75,3 +75,49 @@ test "the address always has the routine, and Back undoes a button" with test_ta
     expect settings(tab) == after
   }
 }
+
+test "Ghosts is off at first, and in a link that doesn't ask for it" with test_tabs {
+  tab = open_tab(each("/", "/?routine=93-95-91-97", "/?ghosts=", "/?ghosts=off"))
+  expect not tab.is_checked("Ghosts")
+}
+
+test "a link or a reload keeps the switch, on or off" with test_tabs {
+  tab = open_tab("/")
+  tab.click("Ghosts")
+  expect tab.address() == "/?routine=95-98-86-100&ghosts=on"
+  expect open_tab(tab.address(), browser: "a friend's").is_checked("Ghosts")
+  tab.reload()
+  expect tab.is_checked("Ghosts")
+  tab.click("Ghosts")
+  tab.reload()
+  expect not tab.is_checked("Ghosts") and tab.address() == "/?routine=95-98-86-100"
+}
+
+test "Back and Forward change the routine, and leave the switch alone" with test_tabs {
+  set_time_limit(120s)
+  (link, is_on) = each(("/?routine=93-95-91-97", true), ("/?routine=93-95-91-97&ghosts=on", false))
+  tab = open_tab(link)
+  tab.type("Teo lets go at", "80")
+  tab.click("Ghosts")
+  if each(false, true) { tab.reload() }
+  tab.back()
+  expect settings(tab) == "93-95-91-97" and tab.is_checked("Ghosts") == is_on
+  tab.reload()
+  expect settings(tab) == "93-95-91-97" and tab.is_checked("Ghosts") == is_on
+
+  tab.click("Ghosts")
+  tab.forward()
+  expect settings(tab) == "93-95-91-80" and tab.is_checked("Ghosts") != is_on
+  expect tab.address().ends_with("&ghosts=on") != is_on
+}
+
+test "a flip in a run of quick changes loses none of them" with test_tabs {
+  tab = open_tab("/?routine=93-95-91-97")
+  for release in 80..=89 {
+    tab.type("Teo lets go at", "{release}")
+    if release is 84 | 86 | 89 { tab.press_in("Ghosts", "space") }
+  }
+
+  wait(1s)
+  expect settings(tab) == "93-95-91-89" and tab.address() == "/?routine=93-95-91-89&ghosts=on"
+}

@@ -11,6 +11,7 @@ pub var time = moment_they_pass(Performance(routine_in_address()))
 pub var is_playing = false
 pub var is_slow_in_the_air = true
 pub var is_close_up = false
+pub var wants_ghosts = address_has_ghosts()
 
 pub live performance = Performance(@routine)
 pub live shared_instants = @performance.shared_instants()
@@ -40,14 +41,13 @@ pub fn seek(to: F64) {
 }
 
 pub fn set_close_up(is_on: Bool) { @is_close_up = is_on }
+pub fn set_ghosts(is_on: Bool) { @wants_ghosts = is_on }
 pub fn set_slow_motion(is_on: Bool) { @is_slow_in_the_air = is_on }
 
 // Changes the routine, as a step that the browser's Back undoes. A run of changes by the same named
 // gesture makes one step.
 pub fn rehearse(changed: Routine, gesture: Str = "") {
-  if changed != @routine {
-    router.step("?routine={write_routine(changed)}", name: gesture)
-  }
+  if changed != @routine { router.step(address_for(changed), name: gesture) }
 
   stage(changed)
 }
@@ -79,8 +79,23 @@ fn routine_in_address() -> Routine {
   read_routine(router.query("routine") else "") else usual_routine
 }
 
+fn address_has_ghosts() -> Bool { router.query("ghosts") == "on" }
+
+fn address_for(shown: Routine) -> Href {
+  written = write_routine(shown)
+  if @wants_ghosts { "?routine={written}&ghosts=on" } else { "?routine={written}" }
+}
+
 task follow_back_and_forward {
   restart on routine_in_address()
 
   if routine_in_address() != @routine { stage(routine_in_address()) }
+}
+
+// The routine follows the address, but the address follows the switch. So flipping it is no step for
+// Back to undo, and an older address that Back returns to is brought up to date.
+task keep_the_switch_in_the_address {
+  restart on @wants_ghosts, address_has_ghosts()
+
+  if address_has_ghosts() != @wants_ghosts { router.replace(address_for(routine_in_address())) }
 }

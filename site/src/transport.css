@@ -1,5 +1,6 @@
 .transport { display: flex; flex-wrap: wrap; align-items: center; gap: 0.5rem 0.75rem }
 input[type="range"] { flex: 1 1 8rem; width: auto }
+.together { display: flex; gap: inherit }
 #play { min-width: 5.75rem }
 
 @media (width < 40rem) {

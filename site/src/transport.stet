@@ -24,23 +24,20 @@ pub view Transport() {
       on.input={show.seek(F64(value))}
     />
     <span id="clock" class="number">{seconds(show.instant)}</span>
-    <label>
-      <input
-        type="checkbox"
-        role="switch"
-        checked={show.is_slow_in_the_air}
-        on.change={show.set_slow_motion(checked)}
-      />
-      "Slow in the air"
-    </label>
-    <label>
-      <input
-        type="checkbox"
-        role="switch"
-        checked={show.is_close_up}
-        on.change={show.set_close_up(checked)}
-      />
-      "Close up"
-    </label>
+    <Switch
+      label="Slow in the air"
+      is_on={show.is_slow_in_the_air}
+      on.flip={show.set_slow_motion(value)}
+    />
+    <span class="together">
+      <Switch label="Close up" is_on={show.is_close_up} on.flip={show.set_close_up(value)}/>
+      <Switch label="Ghosts" is_on={show.wants_ghosts} on.flip={show.set_ghosts(value)}/>
+    </span>
   </div>
+}
+
+view Switch(label: Str, is_on: Bool, on.flip: Bool) {
+  <label>
+    <input type="checkbox" role="switch" checked={is_on} on.change={on.flip(checked)}/>{label}
+  </label>
 }

@@ -1,4 +1,4 @@
-import test_tabs { BrowserTab, wait }
+import test_tabs { BrowserTab, css, wait }
 import ./reading { open_worked_example, shift }
 
 with test_tabs
@@ -55,4 +55,30 @@ test "pausing, setting the time and changing the routine each stop the clock" {
   stopped_at = instant(tab)
   wait(1s)
   expect instant(tab) == stopped_at and tab.is_visible("Play")
+}
+
+test "flipping Ghosts neither moves the clock nor stops it" {
+  tab = open_worked_example()
+  tab.set_frame_rate(10)
+  tab.type("Time", "30")
+  if each(false, true) { tab.click("Play") }
+  for is_on in [true, false] {
+    wait(200ms)
+    (cursor, button) = (shift(tab, "#border .cursor"), tab.texts(css("#play")))
+    tab.click("Ghosts")
+    expect tab.is_checked("Ghosts") == is_on
+    expect shift(tab, "#border .cursor") == cursor and tab.texts(css("#play")) == button
+    wait(200ms)
+    expect (shift(tab, "#border .cursor") != cursor) == (button == ["Pause"])
+  }
+}
+
+test "Ghosts is beside Close up, at any width" {
+  set_time_limit(120s)
+  tab = open_worked_example()
+  for width in [320, 390, 640, 896, 1024, 1280] {
+    tab.resize(width, 800)
+    (close_up, ghosts) = (tab.bounding_box("Close up"), tab.bounding_box("Ghosts"))
+    expect ghosts.y == close_up.y and 0.0 < ghosts.x - close_up.x < 130.0
+  }
 }
