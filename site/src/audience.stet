@@ -1,4 +1,5 @@
 // The first mosaic: the whole tent, as the audience sees it.
+import ./apparitions { Apparitions, Track }
 import ./backdrops { tent }
 import ./figure { figure }
 import ./motion { arc, flyer_at, nearest_on }
@@ -38,9 +39,13 @@ pub view AudienceMosaic() {
       on.grab={grab(value)}
       on.pull={show.seek(nearest_on(@arcs.of(@dragged), value, show.time).time)}
     >
+      if show.ghosts is some(ghosts) {
+        for flyer in Flyer.all { <Track ghosts={ghosts} flyer={flyer}/> }
+      }
       for flyer in Flyer.all {
         <Trail steps={@arcs.of(flyer)} data-flyer={flyer.name}/>
       }
+      <Apparitions/>
       <Troupe/>
     </Scrubber>
   </figure>

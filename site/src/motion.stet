@@ -1,4 +1,5 @@
 // Reads a performance for the pictures. A time is in instants, and may fall between two of them.
+import ./ghosts { Ghosts }
 import ./performance { Performance }
 import ./point { Point }
 import ./rig { Flyer }
@@ -15,6 +16,10 @@ pub fn flyer_at(performance: Performance, flyer: Flyer, time: F64) -> Point {
 
 pub fn bar_at(performance: Performance, owner: Flyer, time: F64) -> Point {
   between_scenes(performance, time, scene => scene.bars.of(owner).at)
+}
+
+pub fn ghost_at(performance: Performance, ghosts: Ghosts, flyer: Flyer, time: F64) -> Point {
+  between_scenes(performance, time, scene => ghosts.place(flyer, scene.instant))
 }
 
 fn between_scenes(performance: Performance, time: F64, place: fn(Scene) -> Vector) -> Point {

@@ -13,7 +13,7 @@ const change = 12.0
 
 pub fn pose_at(performance: Performance, flyer: Flyer, time: F64) -> Pose {
   release = F64(performance.routine.of(flyer).release)
-  arrival = F64(performance.scenes.count(scene => not scene.has_arrived(flyer)))
+  arrival = arrival_of(performance, flyer)
   hanging = by_the_knees(offset_of_bar(performance, flyer, flyer, min(time, release)))
 
   // They reach out before they let go, so the hand is in its place for the whole of the flight.
@@ -29,6 +29,15 @@ pub fn pose_at(performance: Performance, flyer: Flyer, time: F64) -> Pose {
     ..flying.toward(by_the_hands(bar, pivot.angle()), eased(time - arrival)),
     far_hand: flying.far_hand.toward(bar, eased(time - arrival + change)),
   }
+}
+
+// A ghost moves its limbs with its flyer, until they catch or land.
+pub fn ghost_pose_at(performance: Performance, flyer: Flyer, time: F64) -> Pose {
+  pose_at(performance, flyer, min(time, arrival_of(performance, flyer)))
+}
+
+fn arrival_of(performance: Performance, flyer: Flyer) -> F64 {
+  F64(performance.scenes.count(scene => not scene.has_arrived(flyer)))
 }
 
 // Turns a place in a pose into one in the picture, or back.

@@ -33,3 +33,17 @@ pub fn tile_start(tab: BrowserTab, trail: Str, instant: Int) -> Point {
 }
 
 pub fn is_near(point: Point, x: F64, y: F64) -> Bool { (point - Point(x, y)).length() < 1.5 }
+
+// To within 2 cm of a place that's given in meters.
+pub fn is_at(point: Point, right: F64, up: F64) -> Bool {
+  (point - Point(100.0 * right, -100.0 * up)).length() <= 2.0
+}
+
+pub fn line_ends(tab: BrowserTab, selector: Str) -> (Point, Point) {
+  (
+    Point(number(tab, selector, "x1"), number(tab, selector, "y1")),
+    Point(number(tab, selector, "x2"), number(tab, selector, "y2")),
+  )
+}
+
+pub fn open_with_ghosts(routine: Str) -> BrowserTab { open_tab("/?routine={routine}&ghosts=on") }

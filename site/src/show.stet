@@ -1,6 +1,7 @@
 // The one routine and the one clock that all three mosaics are drawn from.
 import router
 import ./address { read_routine, write_routine }
+import ./ghosts { Ghosts, ghosts_of }
 import ./motion { instant_at, moment_they_pass, slow_motion_rate }
 import ./performance { Performance }
 import ./rig { Routine, usual_routine }
@@ -19,6 +20,10 @@ pub live pass = @performance.closest_pass()
 pub live instant = instant_at(@performance, @time)
 pub live scene = @performance.scenes[@instant]
 live end = F64(@performance.last_instant())
+
+// The routine's ghosts while the switch is on, and the same once they have set off.
+pub live ghosts: Ghosts? = if @wants_ghosts { ghosts_of(@performance) } else { none }
+pub live ghosts_abroad: Ghosts? = if @instant >= @performance.second_release() { @ghosts } else { none }
 
 // A new routine may be shorter than the last, and mustn't leave the clock beyond its end.
 tested claim 0.0 <= @time <= @end

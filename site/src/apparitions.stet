@@ -1,0 +1,56 @@
+// How the ghosts are drawn.
+import ./figure { ghost_figure }
+import ./ghosts { Ghosts }
+import ./motion { flyer_at, ghost_at }
+import ./point { Point }
+import ./pose { ghost_pose_at }
+import ./rig { Flyer, pair }
+import ./show
+import ./tiles { set_in_mortar }
+import ./troupe { Inlay }
+
+// Both mosaics show the same figures, so they're only laid once.
+live figures = pair(flyer => {
+  pose = ghost_pose_at(show.performance, flyer, show.time)
+  ghost_figure(flyer, pose).map(layer => set_in_mortar(layer))
+})
+
+// What the audience sees of the ghosts.
+pub view Apparitions() {
+  ghosts = show.ghosts_abroad else return
+
+  for flyer in Flyer.all {
+    at = ghost_at(show.performance, ghosts, flyer, show.time)
+    if show.scene.is_flying(flyer) {
+      below = flyer_at(show.performance, flyer, show.time)
+      <line class="plumb-line {flyer.name}" x1={at.x} y1={at.y} x2={below.x} y2={below.y}/>
+    }
+    <Apparition flyer={flyer} at={at}/>
+  }
+}
+
+view Apparition(flyer: Flyer, at: Point) {
+  <g class="apparition {flyer.name}" transform="translate({at.x} {at.y})">
+    <Inlay flyer={flyer} layers={@figures.of(flyer)}/>
+  </g>
+}
+
+// Like an arc, it has a tile for each instant, and is lit as far as the clock.
+pub view Track(ghosts: Ghosts, flyer: Flyer) {
+  last = show.performance.last_instant()
+
+  <g class="track {flyer.name}">
+    <PaleTiles ghosts={ghosts} flyer={flyer} until={last}/>
+    if show.instant >= ghosts.start {
+      <PaleTiles class="lit" ghosts={ghosts} flyer={flyer} until={min(show.instant + 1, last)}/>
+    }
+  </g>
+}
+
+// A ghost's steps are all alike, so its tiles can be the dashes of one line, which keeps the
+// sliders quick.
+view PaleTiles(ghosts: Ghosts, flyer: Flyer, until: Int, ...line) {
+  (from, to) = (Point.of(ghosts.place(flyer, ghosts.start)), Point.of(ghosts.place(flyer, until)))
+
+  <line x1={from.x} y1={from.y} x2={to.x} y2={to.y} pathLength={10 * (until - ghosts.start)} .../>
+}
