@@ -28,22 +28,19 @@ main > header { grid-area: header; font-family: var(--font-heading) }
 main > header p { margin: 0.25rem 0 0; font-style: italic; line-height: 1.3; opacity: 0.8 }
 h1 { margin: 0; color: var(--gold); font-size: 1.8rem; font-weight: 400; line-height: 1.1 }
 
-.wall { grid-area: wall; display: grid; gap: 0.4rem; align-content: start }
+/* The first title stands in the page's top margin, to leave the pictures their height. */
+.wall { grid-area: wall; display: grid; gap: 0.25rem; align-content: start; margin-top: -0.8rem }
 
 .mosaic { position: relative; margin: 0 }
+.picture { grid-area: picture; position: relative }
 .mosaic svg { display: block; width: 100% }
 #border svg { height: 30px }
 .mosaic figcaption {
-  position: absolute;
-  z-index: 1;
-  inset: 0 auto auto 50%;
-  translate: -50%;
-  padding: 0.1rem 0.8rem 0.2rem;
-  background: var(--grout);
+  grid-area: title;
+  padding: 0 0.25rem;
   font: small-caps 1rem/1.1 var(--font-heading);
   letter-spacing: 0.08em;
   white-space: nowrap;
-  pointer-events: none;
 }
 
 .controls { grid-area: sliders; display: grid; gap: 0.75rem; align-content: start }
@@ -70,12 +67,10 @@ input[type="range"] {
 
 @media (width < 56rem) {
   main { grid-template: "header" "caption" "wall" "sliders" / minmax(0, 1fr); padding: 0.75rem }
+  .wall { gap: 0.4rem; margin-top: 0 }
   .mosaic { margin-inline: -0.75rem }
 }
 
-/* On a phone the pictures are too small to write on. */
 @media (width < 40rem) {
-  .mosaic { padding-top: 1.2rem }
-  .mosaic figcaption { font-size: 0.85rem }
-  #border { padding-top: 0 }
+  .mosaic figcaption { font-size: 0.85rem; text-align: center }
 }

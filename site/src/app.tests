@@ -9,7 +9,7 @@ with test_tabs
 
 test "the three mosaics and the sliders can all be seen at once" {
   (width, height) = each((390, 760), (1280, 720), (1920, 1000))
-  tab = open_tab("/")
+  tab = open_tab(each("/", "/?ghosts=on"))
   tab.resize(width, height)
   expect not tab.overflows_horizontally(css("html"))
 
@@ -21,7 +21,7 @@ test "the three mosaics and the sliders can all be seen at once" {
 }
 
 test "at 1280 by 800, the page needs no scrolling" {
-  tab = open_tab("/?routine=95-125-85-86")
+  tab = open_tab(each("/?routine=95-125-85-86", "/?routine=94-112-95-112&ghosts=on"))
   tab.resize(1280, 800)
   page = tab.bounding_box(css("main"))
   expect page.y + page.height <= 800.0 and not tab.overflows_horizontally(css("html"))

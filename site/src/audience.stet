@@ -11,6 +11,7 @@ import ./show
 import ./tilework { Backdrop }
 import ./trail { Trail }
 import ./troupe { Troupe }
+import ./words { how_far_fallen }
 
 const whole = Frame { left: -1480.0, top: -1130.0, width: 2960.0, height: 1130.0 }
 
@@ -32,22 +33,29 @@ pub view AudienceMosaic() {
 
   <figure id="audience" class="mosaic">
     <figcaption>"As the audience sees it"</figcaption>
-    <Backdrop frame={@frame} layers={@backdrop}/>
-    <Scrubber
-      frame={@frame}
-      label="The flyers’ two arcs, under the tent"
-      on.grab={grab(value)}
-      on.pull={show.seek(nearest_on(@arcs.of(@dragged), value, show.time).time)}
-    >
-      if show.ghosts is some(ghosts) {
-        for flyer in Flyer.all { <Track ghosts={ghosts} flyer={flyer}/> }
-      }
-      for flyer in Flyer.all {
-        <Trail steps={@arcs.of(flyer)} data-flyer={flyer.name}/>
-      }
-      <Apparitions/>
-      <Troupe/>
-    </Scrubber>
+    if show.wants_ghosts {
+      <p id="fall" class.shared={show.scene.both_fly()}>
+        {how_far_fallen(show.ghosts, show.scene)}
+      </p>
+    }
+    <div class="picture">
+      <Backdrop frame={@frame} layers={@backdrop}/>
+      <Scrubber
+        frame={@frame}
+        label="The flyers’ two arcs, under the tent"
+        on.grab={grab(value)}
+        on.pull={show.seek(nearest_on(@arcs.of(@dragged), value, show.time).time)}
+      >
+        if show.ghosts is some(ghosts) {
+          for flyer in Flyer.all { <Track ghosts={ghosts} flyer={flyer}/> }
+        }
+        for flyer in Flyer.all {
+          <Trail steps={@arcs.of(flyer)} data-flyer={flyer.name}/>
+        }
+        <Apparitions/>
+        <Troupe/>
+      </Scrubber>
+    </div>
   </figure>
 }
 

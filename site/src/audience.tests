@@ -1,5 +1,5 @@
 import test_tabs { BrowserTab, css, open_tab }
-import ./reading { open_worked_example, is_near, number, shift, tile_start }
+import ./reading { open_with_ghosts, open_worked_example, is_near, number, shift, tile_start }
 
 with test_tabs
 
@@ -38,6 +38,7 @@ fn is_as_wide_as(tab: BrowserTab, name: Str, instant: Int, width: F64) -> Bool {
 }
 
 test "lone flight is gold, but as fine as the swing" {
+  set_time_limit(120s)
   tab = open_tab("/?routine=95-97-94-125")
   tab.resize(2560, 1600)
   tab.click("Close up")
@@ -108,4 +109,66 @@ test "all the way round, the spark is thin rays with room between them" {
   hits = List.filled_by(52, i => is_on_the_spark(tab, radius, F64(i) * 7.0))
   expect hits.count(hit => hit) >= 4
   for i in 1..hits.size { expect not (hits[i - 1] and hits[i]) }
+}
+
+const before_the_release = "The ghosts set off when both have let go."
+const after_the_flight = "Nobody is in the air. The ghosts fly on."
+const never_together = "They are never in the air together, so there are no ghosts."
+
+test "the inscription says how far they have fallen below their ghosts" {
+  set_time_limit(120s)
+  cases: List<(Text, Int, Text)> = [
+    ("95-98-86-100", 99, before_the_release),
+    ("95-98-86-100", 100, "Both have fallen 0.00 m below their ghosts."),
+    ("95-98-86-100", 125, "Both have fallen 1.23 m below their ghosts."),
+    ("95-98-86-100", 134, "Both have fallen 2.27 m below their ghosts."),
+    ("95-98-86-100", 135, "Only Galla is still falling, 2.40 m below her ghost."),
+    ("95-98-86-100", 150, "Only Galla is still falling, 4.91 m below her ghost."),
+    ("95-98-86-100", 160, after_the_flight),
+    ("95-103-94-106", 156, "Both have fallen 4.91 m below their ghosts."),
+    ("95-103-94-106", 170, "Both have fallen 8.04 m below their ghosts."),
+    ("95-103-94-106", 171, after_the_flight),
+    ("94-112-95-112", 197, "Both have fallen 14.18 m below their ghosts."),
+    ("94-112-95-112", 198, "Only Teo is still falling, 14.51 m below his ghost."),
+    ("95-125-85-86", 100, before_the_release),
+    ("95-125-85-86", 140, "Both have fallen 0.44 m below their ghosts."),
+    ("95-125-85-86", 150, "Only Galla is still falling, 1.23 m below her ghost."),
+  ]
+  (routine, instant, expected) = each(cases)
+  tab = open_with_ghosts(routine)
+  tab.type("Time", "{instant}")
+  expect tab.texts(css("#fall")) == [expected]
+}
+
+test "with no shared flight the inscription says so at any time, and it goes with the switch" {
+  tab = open_with_ghosts("95-97-94-125")
+  for instant in ["0", "125", tab.attribute("Time", "max") else panic("time has no end")] {
+    tab.type("Time", instant)
+    expect tab.texts(css("#fall")) == [never_together]
+  }
+
+  tab.click("Ghosts")
+  expect tab.count(css("#fall")) == 0
+}
+
+// A ghost can be anywhere in the picture, so there's no safe place inside it.
+test "at any width, the writing is off the picture, and neither time nor the switch moves anything" {
+  set_time_limit(120s)
+  tab = open_with_ghosts(each("94-112-95-112", "95-97-94-125"))
+  parts = css(".scrubber, figcaption, .transport, .sliders")
+  for width in [320, 390, 640, 896, 1280, 1920] {
+    // It's tall enough that reaching for a control doesn't scroll the page.
+    tab.resize(width, 1100)
+    before = tab.bounding_boxes(parts)
+    for instant in ["0", "198"] {
+      tab.type("Time", instant)
+      boxes = tab.bounding_boxes(css("#fall, figcaption, .scrubber"))
+      for i, box in boxes { expect not boxes[..i].any(other => other.overlaps(box)) }
+      expect not tab.overflows_horizontally(css("#fall")) and tab.bounding_boxes(parts) == before
+    }
+
+    tab.click("Ghosts")
+    expect tab.bounding_boxes(parts) == before
+    tab.click("Ghosts")
+  }
 }

@@ -1,4 +1,4 @@
-#border figcaption { position: static; translate: none; padding: 0; text-align: center; white-space: normal }
+#border figcaption { padding: 0; text-align: center; white-space: normal }
 b { color: var(--gold); font-weight: 400 }
 
 .bed { fill: #1d1722; stroke: #8a2f38; stroke-width: 3 }

@@ -9,8 +9,6 @@
   align-items: center;
 }
 
-.picture { grid-area: picture; position: relative }
-#traveler figcaption { grid-area: title; position: static; translate: none; padding: 0 0.25rem }
 #sight { grid-area: sight; margin: 0 0.5rem; font: italic 0.9rem/1 var(--font-heading); text-align: center }
 .weightless #sight { color: var(--pale-gold) }
 button { grid-area: button; margin: 0 }
@@ -26,8 +24,12 @@ button { grid-area: button; margin: 0 }
 .out-of-sight text { dominant-baseline: central }
 
 @media (width < 40rem) {
-  #traveler { grid-template: "title title" 1.2rem "picture picture" "sight button" minmax(2.3rem, auto) / minmax(0, 1fr) auto; padding-top: 0 }
-  #traveler figcaption { text-align: center }
+  #traveler { grid-template: "title title" 1.2rem "picture picture" "sight button" minmax(2.3rem, auto) / minmax(0, 1fr) auto }
   #sight { margin-left: 0.75rem; font-size: 0.85rem; line-height: 1.1; text-align: start }
   button { margin-right: 0.75rem }
+}
+
+/* On the narrowest phones, the longest inscription takes three lines. */
+@media (width < 22.5rem) {
+  #sight { height: 3.3em; align-content: center }
 }

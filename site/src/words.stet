@@ -1,6 +1,7 @@
 // How the page writes its measurements.
 import ./approach { Share }
 import ./dials { Dial }
+import ./ghosts { Ghosts }
 import ./performance { Pass }
 import ./rig { Flyer }
 import ./scene { Scene }
@@ -44,6 +45,27 @@ fn pace(scene: Scene) -> Text {
   "{(F64(step * instants_per_second) / F64(meter)).to_fixed(1)} m/s"
 }
 
+pub fn how_far_fallen(routines_ghosts: Ghosts?, scene: Scene) -> Text {
+  ghosts = routines_ghosts else return "They are never in the air together, so there are no ghosts."
+  if scene.instant < ghosts.start { return "The ghosts set off when both have let go." }
+
+  match Flyer.all.filter(flyer => scene.is_flying(flyer)) {
+    [] => "Nobody is in the air. The ghosts fly on."
+    [flyer] => {
+      whose = if flyer == :galla { "her" } else { "his" }
+      "Only {flyer.title} is still falling, {meters(ghosts.fall(flyer, scene))} below {whose} ghost."
+    }
+    else => "Both have fallen {meters(ghosts.fall(:galla, scene))} below their ghosts."
+  }
+}
+
+// To the nearest centimeter, with halves up. A second's fall is exactly 4.905 m.
+fn meters(length: Int) -> Text {
+  centimeters = (length + centimeter / 2) / centimeter
+  "{centimeters / 100}.{(centimeters % 100).zero_pad(2)} m"
+}
+
+expect [0, 4_904_999, 4_905_000, 9_995_000].map(meters) == ["0.00 m", "4.90 m", "4.91 m", "10.00 m"]
 expect seconds(87) == "1.74 s"
 expect hands(Pass { instant: 0, share: Share { part: 0, whole: 1 }, gap: 120_000 }) == "brush"
 expect hands(Pass { instant: 0, share: Share { part: 0, whole: 1 }, gap: 120_001 }) == "13 cm apart"
