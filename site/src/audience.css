@@ -17,6 +17,8 @@
 
 .shared { color: var(--pale-gold) }
 
+.tent { background: var(--grout); transform-origin: bottom }
+
 @media (width < 40rem) {
   #audience { grid-template: "title" 1.2rem "picture" "fall" 1.2rem / minmax(0, 1fr) }
   #fall { font-size: min(0.85rem, 100cqi / 27) }

@@ -1,9 +1,10 @@
 // The first mosaic: the whole tent, as the audience sees it.
 import ./apparitions { Apparitions, Track }
-import ./backdrops { tent }
+import ./backdrops { night_sky, tent }
 import ./figure { figure }
+import ./framing { audience_frame, tent_frame }
 import ./motion { arc, flyer_at, nearest_on }
-import ./point { Frame, Point }
+import ./point { Point }
 import ./pose { mirrored, pose_at }
 import ./rig { Flyer, pair }
 import ./scrubber { Scrubber }
@@ -13,10 +14,18 @@ import ./trail { Trail }
 import ./troupe { Troupe }
 import ./words { how_far_fallen }
 
-const whole = Frame { left: -1480.0, top: -1130.0, width: 2960.0, height: 1130.0 }
+live backdrop = tent(tent_frame)
+live sky = night_sky(tent_frame)
 
-live backdrop = tent(whole)
-live frame = if show.is_close_up { whole.magnified(2.0, Point(0.0, -670.0)) } else { whole }
+// The backdrops are laid and painted once, for the wall. When the picture draws back, the browser
+// only has to shrink the finished tent.
+live wall = if show.is_close_up {
+  tent_frame.magnified(2.0, Point(0.0, -670.0))
+} else {
+  tent_frame
+}
+
+live frame = if show.is_close_up { @wall } else { audience_frame(show.performance, show.ghosts) }
 
 pub view AudienceMosaic() {
   var dragged = Flyer.galla
@@ -39,7 +48,13 @@ pub view AudienceMosaic() {
       </p>
     }
     <div class="picture">
-      <Backdrop frame={@frame} layers={@backdrop}/>
+      if show.wants_ghosts { <Backdrop class="sky" frame={tent_frame} layers={@sky}/> }
+      <Backdrop
+        class="tent"
+        frame={@wall}
+        layers={@backdrop}
+        style.scale="{@wall.height / @frame.height}"
+      />
       <Scrubber
         frame={@frame}
         label="The flyers’ two arcs, under the tent"

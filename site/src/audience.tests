@@ -1,5 +1,8 @@
 import test_tabs { BrowserTab, css, open_tab }
-import ./reading { open_with_ghosts, open_worked_example, is_near, number, shift, tile_start }
+import ./point { Frame }
+import ./reading {
+  open_with_ghosts, open_worked_example, is_near, number, shift, tile_start, view_box,
+}
 
 with test_tabs
 
@@ -170,5 +173,76 @@ test "at any width, the writing is off the picture, and neither time nor the swi
     tab.click("Ghosts")
     expect tab.bounding_boxes(parts) == before
     tab.click("Ghosts")
+  }
+}
+
+fn shown(tab: BrowserTab) -> Frame { view_box(tab, "#audience .scrubber") }
+
+test "with ghosts a routine has one scale at any time, and without them or close up the usual one" {
+  set_time_limit(120s)
+  (routine, meters, decimals) = each(
+    ("95-98-86-100", "11.300000", 6),
+    ("95-103-94-106", "15.14", 2),
+    ("94-112-95-112", "18.2", 1),
+    ("95-97-94-125", "11.300000", 6),
+  )
+  tab = open_with_ghosts(routine)
+  first = shown(tab)
+  expect (first.height / 100.0).to_fixed(decimals) == meters
+    and first.point_at(0.5, 1.0) == Point {}
+  expect (first.width / first.height).is_near(29.6 / 11.3, 1e-9)
+  for instant in ["0", "156", tab.attribute("Time", "max") else panic("time has no end")] {
+    tab.type("Time", instant)
+    expect shown(tab) == first
+  }
+
+  close_up = Frame { left: -740.0, top: -952.5, width: 1480.0, height: 565.0 }
+  tab.click("Close up")
+  expect shown(tab) == close_up
+  tab.click("Ghosts")
+  expect shown(tab) == close_up
+  tab.click("Close up")
+  expect shown(tab) == Frame { left: -1480.0, top: -1130.0, width: 2960.0, height: 1130.0 }
+}
+
+test "the encore has 65 tiles and a brush, with ghosts or without" {
+  tab = open_with_ghosts("95-103-94-106")
+  if each(false, true) { tab.click("Ghosts") }
+  expect tab.count(css("#border .tile")) == 65
+  expect tab.texts(css("#outcome dd")) == ["brush", "catches", "catches"]
+}
+
+test "at the end of the encore's flight, both ghosts are in the picture and clear of any words" {
+  set_time_limit(120s)
+  tab = open_with_ghosts("95-103-94-106")
+  tab.resize(each(1280, 390), 800)
+  tab.type("Time", "170")
+  picture = tab.bounding_box(css("#audience .scrubber"))
+  for name in ["galla", "teo"] {
+    ghost = tab.bounding_box(css("#audience .apparition.{name}"))
+    expect picture.x < ghost.x and ghost.x + ghost.width < picture.x + picture.width
+    expect picture.y < ghost.y and ghost.y + ghost.height < picture.y + picture.height
+    expect not tab.bounding_boxes(css("figcaption, p")).any(words => words.overlaps(ghost))
+  }
+}
+
+test "drawn back the farthest, the sky fills the picture, and the ropes hang from the tent's roof" {
+  set_time_limit(120s)
+  tab = open_with_ghosts("94-112-95-112")
+  tab.type("Time", "197")
+  picture = tab.bounding_box(css("#audience .scrubber"))
+  tiles = tab.bounding_box(css(".sky .tilework:first-child"))
+  expect tiles.x <= picture.x and tiles.x + tiles.width >= picture.x + picture.width
+  expect tiles.y <= picture.y and tiles.y + tiles.height >= picture.y + picture.height
+
+  // The tent is 29.6 m by 11.3 m, and stands in the middle of the floor.
+  (tent, meter) = (tab.bounding_box(css(".tent")), 100.0 * picture.height / shown(tab).height)
+  expect tent.width.is_near(29.6 * meter, 0.5) and tent.height.is_near(11.3 * meter, 0.5)
+  expect (tent.x + tent.width / 2.0).is_near(picture.x + picture.width / 2.0, 0.5)
+  expect (tent.y + tent.height).is_near(picture.y + picture.height, 0.5)
+
+  // A scallop's tip is 80 cm below the top.
+  for rope in tab.bounding_boxes(css("#audience .trapeze line")) {
+    expect rope.y.is_near(tent.y + 0.8 * meter, 1.5)
   }
 }

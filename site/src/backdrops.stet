@@ -12,6 +12,17 @@ pub fn tent(frame: Frame) -> List<Layer> {
   behind + crowd()
 }
 
+// What's round the tent, when the picture has drawn back from it.
+pub fn night_sky(frame: Frame) -> List<Layer> {
+  sky = ripples(frame, frame.point_at(0.5, 0.5), 26.0, [:lapis, :night, :night, :night])
+  places = [(0.04, 0.12), (0.09, 0.52), (0.03, 0.8), (0.14, 0.24), (0.23, 0.08), (0.33, 0.2)]
+  starry = places.flat_map(((across, down)) => {
+    star(frame.point_at(across, down)) + star(frame.point_at(1.0 - across, down))
+  })
+
+  [sky, starry]
+}
+
 pub const pool_tile = 100.0 / 6.0
 
 // The ground that the traveler's pale rings are set in.

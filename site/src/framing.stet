@@ -1,5 +1,6 @@
-// How much of the world the traveling mosaic shows. It depends on the routine alone, so neither the
-// clock nor the choice of viewer can change it.
+// How much of the world the two large mosaics show. Neither the clock nor the choice of viewer can
+// change it.
+import ./ghosts { Ghosts }
 import ./performance { Performance }
 import ./point { Frame }
 import ./rig { Flyer }
@@ -10,7 +11,7 @@ import ./space { Vector, centimeter, meter }
 const usual_across = 1040
 const usual_up = 335
 
-// The room that's left on every side of the gold line.
+// The room that's left on every side of the gold line, and above the ghosts.
 const spare = meter
 
 pub const usual_frame = frame_for(usual_up * centimeter)
@@ -67,4 +68,60 @@ spec fn holds_the_line(up: Int, performance: Performance, until: Int) -> Bool {
 // The picture is always 20.8 across for each 6.7 up.
 spec fn has_a_meter_to_spare(up: Int, seen: Vector) -> Bool {
   seen.y.abs() + meter <= up and (seen.x.abs() + meter) * 67 <= up * 208
+}
+
+// In centimeters. The audience's mosaic shows just the tent, until it has to draw back.
+const tent_width = 2960
+const tent_height = 1130
+
+pub const tent_frame = frame_from_the_floor(tent_height * centimeter)
+
+pub fn audience_frame(performance: Performance, shown: Ghosts?) -> Frame {
+  ghosts = shown else return tent_frame
+  frame_from_the_floor(ceiling(performance, ghosts))
+}
+
+fn frame_from_the_floor(up: Int) -> Frame {
+  height = F64(up) / F64(centimeter)
+  width = height * F64(tent_width) / F64(tent_height)
+  Frame { left: -width / 2.0, top: -height, width, height }
+}
+
+// How far it is from the floor to the top of the audience's mosaic, in micrometers.
+fn ceiling(performance: Performance, ghosts: Ghosts) -> Int {
+  claim clears_the_ghosts(result, performance, ghosts, performance.last_instant())
+
+  // It never comes closer than the tent, and draws back no farther than it has to.
+  claim result >= 1130 * centimeter
+  claim if result > 1130 * centimeter {
+    not clears_the_ghosts(result - 1, performance, ghosts, performance.last_instant())
+  }
+
+  var up = tent_height * centimeter
+  for instant in 0..performance.last_instant() {
+    invariant clears_the_ghosts(up, performance, ghosts, instant)
+
+    if performance.scenes[instant].both_fly() {
+      up = max(up, max(highest(ghosts, instant), highest(ghosts, instant + 1)) + spare)
+    }
+  }
+
+  up
+}
+
+fn highest(ghosts: Ghosts, instant: Int) -> Int {
+  max(ghosts.place(:galla, instant).y, ghosts.place(:teo, instant).y)
+}
+
+// The first catch or landing comes at the instant after the last when both fly.
+spec fn clears_the_ghosts(up: Int, performance: Performance, ghosts: Ghosts, until: Int) -> Bool {
+  require until < performance.scenes.size
+
+  every i in 0..until {
+    every flyer: Flyer {
+      if performance.scenes[i].both_fly() {
+        ghosts.place(flyer, i).y + meter <= up and ghosts.place(flyer, i + 1).y + meter <= up
+      }
+    }
+  }
 }

@@ -23,7 +23,12 @@ live end = F64(@performance.last_instant())
 
 // The routine's ghosts while the switch is on, and the same once they have set off.
 pub live ghosts: Ghosts? = if @wants_ghosts { ghosts_of(@performance) } else { none }
-pub live ghosts_abroad: Ghosts? = if @instant >= @performance.second_release() { @ghosts } else { none }
+
+pub live ghosts_abroad: Ghosts? = if @instant >= @performance.second_release() {
+  @ghosts
+} else {
+  none
+}
 
 // A new routine may be shorter than the last, and mustn't leave the clock beyond its end.
 tested claim 0.0 <= @time <= @end
@@ -97,8 +102,8 @@ task follow_back_and_forward {
   if routine_in_address() != @routine { stage(routine_in_address()) }
 }
 
-// The routine follows the address, but the address follows the switch. So flipping it is no step for
-// Back to undo, and an older address that Back returns to is brought up to date.
+// The routine follows the address, but the address follows the switch. So flipping it is no step
+// for Back to undo, and an older address that Back returns to is brought up to date.
 task keep_the_switch_in_the_address {
   restart on @wants_ghosts, address_has_ghosts()
 

@@ -13,8 +13,8 @@ pub view Tilework(patches: [Patch], joint: F64) {
 }
 
 // The tiles that never move are a drawing of their own, which the browser only has to paint once.
-pub view Backdrop(frame: Frame, layers: [Layer]) {
-  <svg class="backdrop" viewBox={frame.view_box()} aria-hidden="true">
+pub view Backdrop(frame: Frame, layers: [Layer], ...svg) {
+  <svg class="backdrop" viewBox={frame.view_box()} aria-hidden="true" ...>
     for i, layer in layers key i { <Tilework patches={set_in_mortar(layer)} joint={2.2}/> }
   </svg>
 }

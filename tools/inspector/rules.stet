@@ -1,7 +1,7 @@
 // The rules that hold only because of where the trapezes hang and how far the sliders go. They're
 // false of scenes in general, so they're tried on every routine in place of a proof.
 import /site/src/arrow { arrow_place }
-import /site/src/framing { whole_line_frame }
+import /site/src/framing { audience_frame, whole_line_frame }
 import /site/src/ghosts { ghosts_of }
 import /site/src/motion { Step, drift }
 import /site/src/performance { Performance }
@@ -34,6 +34,7 @@ pub type Rule =
   | the_border_has_room
   | the_whole_line_is_shown
   | the_arrow_keeps_off_the_line
+  | the_ghosts_are_shown
   | the_pass_is_the_very_closest
   | flyers_follow_the_textbook
   | bars_follow_the_textbook
@@ -63,6 +64,7 @@ fn Rule.holds(self, performance: Performance, solos: Pair<[Snapshot]>) -> Bool {
     :the_border_has_room => border_has_room(performance)
     :the_whole_line_is_shown => Flyer.all.all(viewer => line_is_shown(performance, viewer))
     :the_arrow_keeps_off_the_line => Flyer.all.all(viewer => arrow_is_clear(performance, viewer))
+    :the_ghosts_are_shown => ghosts_are_shown(performance)
     :the_pass_is_the_very_closest => pass_is_exact(performance)
     :flyers_follow_the_textbook => always(scenes, (scene, flyer) => {
       scene.has_arrived(flyer) or is_at(scene.place(flyer), solos.of(flyer)[scene.instant].flyer)
@@ -205,6 +207,23 @@ fn arrow_is_clear(performance: Performance, viewer: Flyer) -> Bool {
       frame.grown(-radius * size).has(center) and room >= radius * size + 14.0
     })
   })
+}
+
+// This follows the claim on the audience's ceiling into the picture's own centimeters. A track is
+// straight, so it's in the picture for the whole shared flight if both ends of that stretch are.
+fn ghosts_are_shown(performance: Performance) -> Bool {
+  frame = audience_frame(performance, ghosts_of(performance))
+  ghosts = ghosts_of(performance) else return frame.height == 1130.0
+  arrival = ghosts.start + performance.shared_instants().size
+  ends = Flyer.all.flat_map(flyer => {
+    [ghosts.start, arrival].map(instant => Point.of(ghosts.place(flyer, instant)))
+  })
+
+  has_room = ends.all(end => frame.grown(-99.999).has(end))
+  is_tight = frame.height > 1130.0 and ends.any(end => end.y - frame.top < 100.001)
+  is_on_the_floor = frame.point_at(0.5, 1.0).length() < 1e-9
+  is_in_shape = (frame.width / frame.height).is_near(29.6 / 11.3, 1e-9)
+  has_room and is_on_the_floor and is_in_shape and (is_tight or frame.height == 1130.0)
 }
 
 // When the gold line is nearest to a point, and how near that is.

@@ -20,8 +20,8 @@ pub fn Spot.is_within(self, distance: F64, other: Spot) -> Bool {
   (@x - other.x).powi(2) + (@y - other.y).powi(2) <= distance * distance
 }
 
-// Where a flyer and their own bar are at one instant. They have let go if there's a flight, which is
-// their velocity in the air.
+// Where a flyer and their own bar are at one instant. They have let go if there's a flight, which
+// is their velocity in the air.
 pub data Snapshot { flyer: Spot, bar: Spot, flight: Spot? = none }
 
 // Where the flyer would be, this many instants later, if gravity were switched off now.
@@ -36,7 +36,9 @@ fn Pendulum.spot(self) -> Spot {
   Spot { x: @pivot_x + @length * @angle.sin(), y: pivot_height - @length * @angle.cos() }
 }
 
-fn Pendulum.velocity(self) -> Spot { Spot { x: @angle.cos(), y: @angle.sin() } * (@length * @spin) }
+fn Pendulum.velocity(self) -> Spot {
+  Spot { x: @angle.cos(), y: @angle.sin() } * (@length * @spin)
+}
 
 fn Pendulum.acceleration(self) -> F64 { -gravity / @length * @angle.sin() }
 
