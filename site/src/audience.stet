@@ -1,11 +1,10 @@
 // The first mosaic: the whole tent, as the audience sees it.
 import ./apparitions { Apparitions, Track }
 import ./backdrops { night_sky, tent }
-import ./figure { figure }
 import ./framing { audience_frame, tent_frame }
-import ./motion { arc, flyer_at, nearest_on }
+import ./handles { Handle, handle_at }
+import ./motion { arc, nearest_on }
 import ./point { Point }
-import ./pose { mirrored, pose_at }
 import ./rig { Flyer, pair }
 import ./scrubber { Scrubber }
 import ./show
@@ -28,17 +27,9 @@ live wall = if show.is_close_up {
 live frame = if show.is_close_up { @wall } else { audience_frame(show.performance, show.ghosts) }
 
 pub view AudienceMosaic() {
-  var dragged = Flyer.galla
+  var held = Handle { flyer: :galla }
   live arcs = pair(flyer => arc(show.performance, flyer))
-
-  // The arcs cross, so a drag keeps to the flyer whose figure or arc it began on.
-  fn grab(point: Point) {
-    costs = pair(flyer => {
-      min(distance_to_figure(flyer, point), nearest_on(@arcs.of(flyer), point, show.time).cost)
-    })
-
-    @dragged = if costs.galla <= costs.teo { :galla } else { :teo }
-  }
+  live dragged = @held.trail(show.performance, show.ghosts)
 
   <figure id="audience" class="mosaic">
     <figcaption>"As the audience sees it"</figcaption>
@@ -58,8 +49,8 @@ pub view AudienceMosaic() {
       <Scrubber
         frame={@frame}
         label="The flyers’ two arcs, under the tent"
-        on.grab={grab(value)}
-        on.pull={show.seek(nearest_on(@arcs.of(@dragged), value, show.time).time)}
+        on.grab={@held = handle_at(show.performance, show.ghosts, show.time, value)}
+        on.pull={show.seek(nearest_on(@dragged, value, show.time).time)}
       >
         if show.ghosts is some(ghosts) {
           for flyer in Flyer.all { <Track ghosts={ghosts} flyer={flyer}/> }
@@ -72,11 +63,4 @@ pub view AudienceMosaic() {
       </Scrubber>
     </div>
   </figure>
-}
-
-fn distance_to_figure(flyer: Flyer, point: Point) -> F64 {
-  in_pose = mirrored(flyer, point - flyer_at(show.performance, flyer, show.time))
-  layers = figure(flyer, pose_at(show.performance, flyer, show.time))
-  distances = layers.flat_map(layer => layer.map(tile => tile.distance_to(in_pose)))
-  distances.min() else panic("a figure has no tiles")
 }

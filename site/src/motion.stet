@@ -41,8 +41,8 @@ pub fn slow_motion_rate(shared_instants: [Int], time: F64) -> F64 {
   0.2 + 0.8 * (outside / 25.0).clamp(0.0, 1.0)
 }
 
-// Gold is for an instant when both fly, and thin gold is for the rest of a flyer's arc.
-pub type Metal = gold | thin_gold | pewter
+// Gold is for an instant when both fly, thin gold for the rest of a flyer's arc, and pale for a ghost.
+pub type Metal = gold | thin_gold | pewter | pale
 
 // One tile of a trail, which reaches from where someone is at an instant to where they are next.
 pub data Step { key instant: Int, from: Point, to: Point, metal: Metal }
@@ -77,6 +77,12 @@ pub fn drift(performance: Performance, viewer: Flyer) -> List<Step> {
     scene => scene.sighting(viewer),
     scene => if scene.both_fly() { :gold } else { :pewter },
   )
+}
+
+// The path that the audience sees a flyer's ghost take.
+pub fn track(performance: Performance, ghosts: Ghosts, flyer: Flyer) -> List<Step> {
+  trail(performance, scene => ghosts.place(flyer, scene.instant), _ => :pale)
+    .filter(step => step.instant >= ghosts.start)
 }
 
 // There's a tile for each instant, and the gold ones are those that the border has.
@@ -125,7 +131,7 @@ pub fn nearest_on(steps: [Step], point: Point, now: F64) -> Nearest {
 
 fn Step.time_nearest(self, point: Point) -> F64 { F64(@instant) + @share_nearest(point) }
 
-fn Step.distance_to(self, point: Point) -> F64 {
+pub fn Step.distance_to(self, point: Point) -> F64 {
   (point - @from.toward(@to, @share_nearest(point))).length()
 }
 

@@ -3,7 +3,7 @@ import ./figure { figure }
 import ./motion { flyer_at }
 import ./performance { Performance }
 import ./pose { mirrored, pose_at }
-import ./reading { open_worked_example, is_near, shift, tile_start }
+import ./reading { open_with_ghosts, open_worked_example, is_near, shift, tile_start }
 import ./rig { Flyer, usual_routine }
 
 with test_tabs
@@ -203,4 +203,41 @@ test "dragging Galla back along her arc, past her perch, reaches the start" {
 
   tab.point_at(mosaic("audience"), -1290.0, -1020.0)
   expect tab.texts(css("#clock")) == ["0.00 s"]
+}
+
+test "a ghost is dragged along its track, back to the second release, and its flyer to the start" {
+  set_time_limit(120s)
+  tab = open_with_ghosts("95-98-86-100")
+  tab.type("Time", "125")
+  press(tab, "audience", 93.0, -917.0)
+  tab.point_at(mosaic("audience"), 198.0, -1018.0)
+  expect tab.texts(css("#clock")) == ["2.68 s"] and tab.count(css("#border .lit")) == 35
+  expect tab.count(css("#traveler .gold.lit")) == 35
+  expect tab.texts(css("#fall")) == ["Both have fallen 2.27 m below their ghosts."]
+
+  tab.point_at(mosaic("audience"), -500.0, -345.0)
+  tab.pointer_up()
+  expect tab.texts(css("#clock")) == ["2.00 s"]
+
+  // She and her ghost are now in the very same place.
+  galla = shift(tab, "#audience .flyer.galla")
+  press(tab, "audience", galla.x, galla.y)
+  tab.point_at(mosaic("audience"), -1290.0, -1020.0)
+  expect tab.texts(css("#clock")) == ["0.00 s"]
+}
+
+test "drawn back, a drag on a track goes to the tile under the pointer, and outlasts the switch" {
+  set_time_limit(120s)
+  tab = open_with_ghosts("95-103-94-106")
+  tab.type("Time", "165")
+  from = shift(tab, "#audience .apparition.teo")
+  tab.type("Time", "166")
+  between = from.toward(shift(tab, "#audience .apparition.teo"), 0.5)
+  tab.type("Time", "0")
+  press(tab, "audience", between.x, between.y)
+  expect tab.value("Time") == "165"
+
+  tab.press_in("Ghosts", "space")
+  tab.point_at(mosaic("audience"), 1340.0, -1020.0)
+  expect tab.value("Time") == "0"
 }

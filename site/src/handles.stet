@@ -1,0 +1,73 @@
+// What a press takes hold of in the audience's mosaic. Arcs and tracks all cross, so a drag keeps
+// to the one that it began on.
+import ./figure { figure }
+import ./ghosts { Ghosts }
+import ./motion { Step, arc, flyer_at, ghost_at, nearest_on, track }
+import ./performance { Performance }
+import ./point { Point }
+import ./pose { Pose, ghost_pose_at, mirrored, pose_at }
+import ./rig { Flyer, pair }
+
+// How far a figure's dark outline reaches beyond its tiles.
+const outline = 4.5
+
+pub data Handle { flyer: Flyer, is_ghost: Bool = false }
+
+pub fn handle_at(performance: Performance, shown: Ghosts?, time: F64, point: Point) -> Handle {
+  arcs = pair(flyer => arc(performance, flyer))
+  to_flyer = pair(flyer => {
+    offset = point - flyer_at(performance, flyer, time)
+    distance_to_figure(flyer, pose_at(performance, flyer, time), offset)
+  })
+
+  flyer = nearer(whom => min(to_flyer.of(whom), nearest_on(arcs.of(whom), point, time).cost))
+  ghosts = shown else return Handle { flyer }
+
+  // A ghost sets off from right behind its flyer, who is drawn over it.
+  to_a_flyer = min(to_flyer.galla, to_flyer.teo)
+  if to_a_flyer <= outline { return Handle { flyer } }
+
+  to_ghost = pair(whose => distance_to_ghost_or_track(performance, ghosts, whose, time, point))
+  ghost = nearer(whose => to_ghost.of(whose))
+  to_an_arc = min(distance_to_trail(arcs.galla, point), distance_to_trail(arcs.teo, point))
+  if to_ghost.of(ghost) < min(to_a_flyer, to_an_arc) {
+    Handle { flyer: ghost, is_ghost: true }
+  } else {
+    Handle { flyer }
+  }
+}
+
+// The switch can be flipped in the middle of a drag, and then a ghost hands over to its flyer.
+pub fn Handle.trail(self, performance: Performance, shown: Ghosts?) -> List<Step> {
+  if @is_ghost and shown is some(ghosts) { return track(performance, ghosts, @flyer) }
+  arc(performance, @flyer)
+}
+
+fn nearer(distance: fn(Flyer) -> F64) -> Flyer {
+  if distance(:galla) <= distance(:teo) { :galla } else { :teo }
+}
+
+fn distance_to_ghost_or_track(
+  performance: Performance,
+  ghosts: Ghosts,
+  flyer: Flyer,
+  time: F64,
+  point: Point,
+) -> F64 {
+  to_track = distance_to_trail(track(performance, ghosts, flyer), point)
+  if time < F64(ghosts.start) { return to_track }
+
+  offset = point - ghost_at(performance, ghosts, flyer, time)
+  min(to_track, distance_to_figure(flyer, ghost_pose_at(performance, flyer, time), offset))
+}
+
+fn distance_to_trail(steps: [Step], point: Point) -> F64 {
+  steps.map(step => step.distance_to(point)).min() else panic("a trail has no tiles")
+}
+
+// The offset is from the figure's middle.
+fn distance_to_figure(flyer: Flyer, pose: Pose, offset: Point) -> F64 {
+  in_pose = mirrored(flyer, offset)
+  distances = figure(flyer, pose).flat_map(layer => layer.map(tile => tile.distance_to(in_pose)))
+  distances.min() else panic("a figure has no tiles")
+}
