@@ -1,7 +1,7 @@
 // How the ghosts are drawn.
 import ./figure { ghost_figure }
 import ./ghosts { Ghosts }
-import ./motion { flyer_at, ghost_at }
+import ./motion { flyer_at, ghost_at, ghost_seen_at }
 import ./point { Point }
 import ./pose { ghost_pose_at }
 import ./rig { Flyer, pair }
@@ -27,6 +27,16 @@ pub view Apparitions() {
     }
     <Apparition flyer={flyer} at={at}/>
   }
+}
+
+// The partner's ghost, as the viewer's ghost sees it. While both fall it's right behind the
+// partner, so only its halo shows. That's small enough to stay clear of the arrow's words.
+pub view PartnersGhost(viewer: Flyer) {
+  ghosts = show.ghosts_abroad else return
+  at = ghost_seen_at(show.performance, ghosts, viewer, show.time)
+
+  <circle class="halo" cx={at.x} cy={at.y} r="90" pathLength="128"/>
+  <Apparition flyer={viewer.partner()} at={at}/>
 }
 
 view Apparition(flyer: Flyer, at: Point) {

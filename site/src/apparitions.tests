@@ -16,7 +16,7 @@ fn plumb_length(tab: BrowserTab, name: Str) -> F64 {
 test "the ghosts part from their flyers at the second release, and rise equally far above them" {
   tab = open_with_ghosts("95-98-86-100")
   tab.type("Time", "99")
-  expect tab.count(css(".apparition, .plumb-line, .track .lit")) == 0
+  expect tab.count(css(".apparition, .halo, .plumb-line, .track .lit")) == 0
   tab.type("Time", "100")
   expect plumb_length(tab, "galla") == 0.0 and plumb_length(tab, "teo") == 0.0
   tab.type("Time", "125")
@@ -78,8 +78,8 @@ test "a track has a tile for each instant from the second release, and is lit as
 
 test "there's nothing of the ghosts with the switch off, or with no shared flight" {
   tab = open_with_ghosts("95-103-94-106")
-  parts = css(".apparition, .track, .plumb-line")
-  expect tab.count(parts) >= 6
+  parts = css(".apparition, .halo, .track, .plumb-line")
+  expect tab.count(parts) == 8
   if each(false, true) {
     tab.click("Ghosts")
   } else {

@@ -22,6 +22,11 @@ pub fn ghost_at(performance: Performance, ghosts: Ghosts, flyer: Flyer, time: F6
   between_scenes(performance, time, scene => ghosts.place(flyer, scene.instant))
 }
 
+// Where a flyer's ghost sees the other ghost.
+pub fn ghost_seen_at(performance: Performance, ghosts: Ghosts, viewer: Flyer, time: F64) -> Point {
+  between_scenes(performance, time, scene => ghosts.sighting(viewer, scene.instant))
+}
+
 fn between_scenes(performance: Performance, time: F64, place: fn(Scene) -> Vector) -> Point {
   from = place(performance.scenes[instant_at(performance, time)])
   to = place(performance.scenes[instant_at(performance, time + 1.0)])

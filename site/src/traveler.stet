@@ -1,5 +1,6 @@
 // The second mosaic, which travels with one flyer. It draws the same world as the first, moved so
 // that this flyer is always in the middle.
+import ./apparitions { PartnersGhost }
 import ./arrow { arrow_place }
 import ./backdrops { edging, pool, pool_tile }
 import ./framing { usual_frame, whole_line_frame }
@@ -40,6 +41,7 @@ pub view TravelingMosaic() {
         label="The path of {@viewer.partner().title}, as {@viewer.title} sees it"
         on.pull={show.seek(nearest_on(@steps, value, show.time).time)}
       >
+        <PartnersGhost viewer={@viewer}/>
         <TautString viewer={@viewer}/>
         <Trail steps={@steps}/>
         <g class="world" transform="translate({-@eye.x} {-@eye.y})"><Troupe/></g>

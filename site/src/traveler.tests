@@ -1,5 +1,7 @@
 import test_tabs { BrowserTab, css, open_tab }
-import ./reading { open_worked_example, is_near, number, shift, tile_start, view_box }
+import ./reading {
+  open_with_ghosts, open_worked_example, is_at, is_near, number, shift, tile_start, view_box,
+}
 
 with test_tabs
 
@@ -11,10 +13,14 @@ fn shown(tab: BrowserTab) -> Frame { view_box(tab, "#traveler .scrubber") }
 
 // How far the tile for an instant lies from the string.
 fn off_the_string(tab: BrowserTab, instant: Int) -> F64 {
+  from_the_string(tab, tile_start(tab, "#traveler .trail", instant))
+}
+
+fn from_the_string(tab: BrowserTab, point: Point) -> F64 {
   from = Point(number(tab, ".string", "x1"), number(tab, ".string", "y1"))
   along = Point(number(tab, ".string", "x2"), number(tab, ".string", "y2")) - from
-  tile = tile_start(tab, "#traveler .trail", instant) - from
-  (along.x * tile.y - along.y * tile.x).abs() / along.length()
+  offset = point - from
+  (along.x * offset.y - along.y * offset.x).abs() / along.length()
 }
 
 test "whoever it travels with stays in the middle, and the other goes by on the tiles" {
@@ -246,4 +252,65 @@ test "at any width, the writing covers neither the picture nor itself, and doesn
       expect tab.bounding_boxes(parts) == before
     }
   }
+}
+
+// It has to be the only one, and in the middle of its halo.
+fn ghost_of(tab: BrowserTab, name: Str) -> Point {
+  at = shift(tab, "#traveler .apparition.{name}")
+  expect tab.count(css("#traveler .apparition")) == 1
+  expect Point(number(tab, ".halo", "cx"), number(tab, ".halo", "cy")) == at
+  at
+}
+
+test "the partner's ghost rides exactly on them, and keeps to the string when they bend away" {
+  tab = open_with_ghosts("95-98-86-100")
+  tab.type("Time", "150")
+  expect is_at(drawn_at(tab, "teo"), -7.06, -1.57) and is_at(ghost_of(tab, "teo"), -7.56, -1.19)
+  expect from_the_string(tab, ghost_of(tab, "teo")) < 1e-6
+
+  tab.type("Time", "125")
+  expect is_at(ghost_of(tab, "teo"), -1.86, -1.11)
+  expect (ghost_of(tab, "teo") - drawn_at(tab, "teo")).length() < 1e-9
+  tab.click("Travel with Teo")
+  expect is_at(ghost_of(tab, "galla"), 1.86, 1.11)
+  expect (ghost_of(tab, "galla") - drawn_at(tab, "galla")).length() < 1e-9
+}
+
+test "the halo shows round the partner, but behind them and the gold tiles" {
+  set_time_limit(120s)
+  tab = open_with_ghosts("95-98-86-100")
+  tab.type("Time", "125")
+  teo = drawn_at(tab, "teo")
+  tile =
+    tile_start(tab, "#traveler .trail", 129).toward(tile_start(tab, "#traveler .trail", 130), 0.5)
+  for (at, on_top) in [(teo + Point(0.0, 70.0), ".halo"), (teo, ".flyer.teo"), (tile, ".gold")] {
+    expect (at - teo).length() < 105.0
+    tab.point_at(css("#traveler .scrubber"), at.x, at.y)
+    expect tab.count(css("#traveler {on_top}:hover")) == 1
+  }
+}
+
+test "the ghosts leave this mosaic's scale and arrow alone" {
+  tab = open_with_ghosts("95-125-85-86")
+  tab.type("Time", "0")
+  before = (shown(tab), shift(tab, "#traveler .world"), tab.texts(css(".out-of-sight text")))
+  tab.click("Ghosts")
+  expect (shown(tab), shift(tab, "#traveler .world"), tab.texts(css(".out-of-sight text")))
+    == before
+}
+
+// The arrow is only there during the shared flight when the picture is close up.
+test "the arrow's words keep off the halo of a partner who has just left the picture" {
+  set_time_limit(120s)
+  tab = open_with_ghosts(each("94-112-95-112", "95-98-86-80"))
+  tab.click("Close up")
+  var arrows = 0
+  for instant in 98..198 by 2 {
+    tab.type("Time", "{instant}")
+    if tab.count(css(".weightless .out-of-sight")) == 0 { continue }
+    expect not tab.bounding_box(css(".out-of-sight text")).overlaps(tab.bounding_box(css(".halo")))
+    arrows += 1
+  }
+
+  expect arrows > 0
 }
