@@ -147,8 +147,8 @@ routine overflows is only tested, on every one.
 
 - The net stops any drop or swing from up to 10 m at under 10 g.
 - Each caption's challenge can be won. The bends are large enough to see in those answers, and in
-  the usual routine. The last second bows by over 15 cm in the third and sixth captions' answers,
-  11 cm in the fifth's, and 10 cm in the other two.
+  the usual routine. The last second bows by over 15 cm in the fourth and seventh captions'
+  answers, 11 cm in the sixth's, and 10 cm in the other two.
 - All that's drawn, and the controls. Page tests read back the flyers, the bars, the tiles, the marks
   and the figures, compare places, gaps and speeds with ones worked out separately, and drag each
   mosaic to see that the others follow. After each of their events, the clock has to be within the

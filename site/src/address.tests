@@ -25,7 +25,7 @@ test "a damaged address opens the usual routine" with test_tabs {
 
 test "Back recovers a winning routine that Show me has replaced" with test_tabs {
   tab = open_tab("/?routine=93-95-91-97")
-  for _ in 0..4 { tab.click("Next") }
+  for _ in 0..5 { tab.click("Next") }
   expect tab.is_visible("Thirty years. His hand is warm.")
   tab.click("Show me")
   expect tab.value("Teo lets go at") == "103"
@@ -54,7 +54,7 @@ fn settings(tab: BrowserTab) -> Text {
 test "the address always has the routine, and Back undoes a button" with test_tabs {
   set_time_limit(120s)
   tab = open_tab("/")
-  for _ in 0..2 { tab.click("Next") }
+  for _ in 0..3 { tab.click("Next") }
   for i, act in [Act.slide, each(Act.all), each(Act.all)] {
     before = settings(tab)
     match act {

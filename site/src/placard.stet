@@ -4,6 +4,7 @@ import ./show
 import ./story { Challenge, captions }
 
 var position = 0
+var had_ghosts_on_arrival = false
 pub live caption = captions[@position]
 
 pub view Placard() {
@@ -25,7 +26,7 @@ pub view Placard() {
         class="small ghost icon"
         aria-label="Back"
         disabled={@position == 0}
-        on.click={@position -= 1}
+        on.click={turn_to(@position - 1)}
       >
         <Icon name={icons.arrow_left}/>
       </button>
@@ -33,7 +34,7 @@ pub view Placard() {
         class="small"
         class.primary={@is_won}
         disabled={@position == captions.size - 1}
-        on.click={@position += 1}
+        on.click={turn_to(@position + 1)}
       >
         "Next"
       </button>
@@ -41,7 +42,16 @@ pub view Placard() {
   </section>
 }
 
+// A caption only borrows the switch, and puts it back as it found it.
+fn turn_to(next: Int) {
+  if @caption.needs_ghosts { show.set_ghosts(@had_ghosts_on_arrival) }
+  @position = next
+  @had_ghosts_on_arrival = show.wants_ghosts
+  if @caption.needs_ghosts { show.set_ghosts(true) }
+}
+
 fn show_me() {
+  if @caption.needs_ghosts { show.set_ghosts(true) }
   if @caption.challenge is some(challenge) { show.rehearse(challenge.answer) }
   show.play_from_the_top()
 }

@@ -11,8 +11,8 @@ fn open_at_caption(position: Int) -> BrowserTab {
 
 test "the captions go forward and back, and stop at each end" {
   expect open_at_caption(1).is_disabled("Back")
-  tab = open_at_caption(6)
-  expect tab.is_visible("Encore") and tab.is_visible("6 of 6") and tab.is_disabled("Next")
+  tab = open_at_caption(7)
+  expect tab.is_visible("Encore") and tab.is_visible("7 of 7") and tab.is_disabled("Next")
   tab.click("Back")
   expect tab.is_visible("Close enough")
 }
@@ -24,7 +24,7 @@ test "the second caption says that the pace changes too" {
 }
 
 test "the border marks the length to aim for, and reaching it is praised" {
-  tab = open_at_caption(3)
+  tab = open_at_caption(4)
   expect number(tab, "#border .aim", "width")
     == 50.0 * number(tab, "#border .tile:last-of-type", "width")
   expect tab.texts(css("#placard li")) == ["50 tiles (not yet)"]
@@ -34,7 +34,7 @@ test "the border marks the length to aim for, and reaching it is praised" {
 }
 
 test "a brush only wins if both reach the far bar" {
-  tab = open_at_caption(5)
+  tab = open_at_caption(6)
   tab.type("Galla lets go at", "85")
   tab.type("Teo lets go at", "87")
   expect tab.texts(css("#placard li")) == ["hands brush (done)", "both catch (not yet)"]
@@ -47,7 +47,7 @@ test "a brush only wins if both reach the far bar" {
 
 test "hands that come within 11.96 cm brush, with the spark, and that wins" {
   tab = open_tab("/?routine=87-89-95-91")
-  for _ in 1..5 { tab.click("Next") }
+  for _ in 1..6 { tab.click("Next") }
   expect tab.count(css("#border .tile")) == 38
   expect tab.texts(css("#outcome dd")) == ["brush", "catches", "catches"]
   expect tab.texts(css("#clock")) == ["2.12 s"] and tab.count(css(".spark")) == 2
@@ -55,7 +55,7 @@ test "hands that come within 11.96 cm brush, with the spark, and that wins" {
 }
 
 test "Show me sets the sliders to an answer, and plays it from the top" {
-  tab = open_at_caption(6)
+  tab = open_at_caption(7)
   tab.click("Show me")
   expect tab.texts(css(".sliders .number")) == ["9.5 m", "2.06 s", "9.4 m", "2.12 s"]
   expect tab.count(css("#border .tile")) == 65 and tab.count(css("#border .lit")) == 0
@@ -67,4 +67,54 @@ test "where there's no challenge, Show me plays the routine as it's been set" {
   tab.type("Teo lets go at", "90")
   tab.click("Show me")
   expect tab.value("Teo lets go at") == "90" and tab.is_visible("Pause")
+}
+
+test "the third caption turns the ghosts on, and the fourth finds them off again" {
+  tab = open_at_caption(2)
+  expect not tab.is_checked("Ghosts")
+  tab.click("Next")
+  expect tab.is_visible("Switch it off") and tab.is_visible("3 of 7") and tab.is_checked("Ghosts")
+  expect tab.texts(css("#placard p")) == [
+    "Their ghosts feel no gravity, and fly straight. Both flyers fall exactly as far below them, "
+      + "so each sees just what a ghost would.",
+  ]
+  tab.click("Next")
+  expect tab.is_visible("Stay a little longer") and tab.is_visible("4 of 7")
+  expect not tab.is_checked("Ghosts")
+
+  tab.type("Teo lets go at", "80")
+  tab.click("Ghosts")
+  tab.back()
+  expect tab.value("Teo lets go at") == "99" and tab.is_checked("Ghosts")
+  tab.reload()
+  expect tab.value("Teo lets go at") == "99" and tab.is_checked("Ghosts")
+}
+
+test "leaving the third caption either way puts the switch back, whatever was done there" {
+  set_time_limit(120s)
+  (from, there, back) = each((2, "Next", "Back"), (4, "Back", "Next"))
+  was_on = each(false, true)
+  tab = open_at_caption(from)
+  if was_on { tab.click("Ghosts") }
+  tab.click(there)
+  tab.click("Ghosts")
+  tab.click(back)
+  expect tab.is_checked("Ghosts") == was_on
+
+  tab.click(there)
+  expect tab.is_checked("Ghosts")
+  tab.click("Ghosts")
+  tab.click("Show me")
+  expect tab.is_checked("Ghosts") and tab.is_visible("Pause")
+  tab.click(there)
+  expect tab.is_checked("Ghosts") == was_on and tab.address().ends_with("&ghosts=on") == was_on
+}
+
+test "no other caption touches the switch" {
+  tab = open_at_caption(4)
+  tab.click("Ghosts")
+  for step in ["Show me", "Next", "Back"] {
+    tab.press_in(step, "enter")
+    expect tab.is_checked("Ghosts")
+  }
 }

@@ -39,7 +39,13 @@ pub fn Aim.label(self) -> Text {
 }
 
 pub data Challenge { aims: List<Aim>, praise: Text, answer: Routine }
-pub data Caption { title: Text, words: Text, challenge: Challenge? = none }
+
+pub data Caption {
+  title: Text,
+  words: Text,
+  challenge: Challenge? = none,
+  needs_ghosts: Bool = false,
+}
 
 pub fn Challenge.is_won(self, performance: Performance) -> Bool {
   claim result == every aim in @aims { aim.is_met(performance) }
@@ -57,6 +63,12 @@ pub const captions: List<Caption> = [
     title: "Where did gravity go?",
     words: "It pulls both down alike, so neither sees the other fall. Drag past either end of the "
       + "gold line: as soon as one holds a bar, the path bends and the pace changes.",
+  },
+  Caption {
+    title: "Switch it off",
+    words: "Their ghosts feel no gravity, and fly straight. Both flyers fall exactly as far below "
+      + "them, so each sees just what a ghost would.",
+    needs_ghosts: true,
   },
   Caption {
     title: "Stay a little longer",
