@@ -1,4 +1,4 @@
-.apparition { opacity: 0.8 }
+.apparition { fill: #eeeaff; fill-opacity: 0.85; stroke: #4a4f8c; stroke-width: 1.5; stroke-linejoin: round }
 
 .track line { stroke: #e6e0ff; stroke-width: 14; stroke-opacity: 0.35; stroke-dasharray: 0 1.5 7 1.5 }
 .track .lit { stroke-opacity: 0.5 }

@@ -1,5 +1,5 @@
 // How the ghosts are drawn.
-import ./figure { ghost_figure }
+import ./figure { figure }
 import ./ghosts { Ghosts }
 import ./motion { flyer_at, ghost_at, ghost_seen_at }
 import ./point { Point }
@@ -7,12 +7,11 @@ import ./pose { ghost_pose_at }
 import ./rig { Flyer, pair }
 import ./show
 import ./tiles { set_in_mortar }
-import ./troupe { Inlay }
 
-// Both mosaics show the same figures, so they're only laid once.
-live figures = pair(flyer => {
-  pose = ghost_pose_at(show.performance, flyer, show.time)
-  ghost_figure(flyer, pose).map(layer => set_in_mortar(layer))
+// A ghost is all one color, so its tiles make one path. Both mosaics show the same ones.
+live outlines = pair(flyer => {
+  layers = figure(flyer, ghost_pose_at(show.performance, flyer, show.time))
+  layers.flat_map(layer => set_in_mortar(layer).map(patch => patch.outline)).join("")
 })
 
 // What the audience sees of the ghosts.
@@ -41,7 +40,7 @@ pub view PartnersGhost(viewer: Flyer) {
 
 view Apparition(flyer: Flyer, at: Point) {
   <g class="apparition {flyer.name}" transform="translate({at.x} {at.y})">
-    <Inlay flyer={flyer} layers={@figures.of(flyer)}/>
+    <path transform="scale({flyer.facing} 1)" d={@outlines.of(flyer)}/>
   </g>
 }
 

@@ -23,13 +23,6 @@ pub fn figure(flyer: Flyer, pose: Pose) -> List<Layer> {
   ]
 }
 
-// The same figure, with all but its eye in one pale stone.
-pub fn ghost_figure(flyer: Flyer, pose: Pose) -> List<Layer> {
-  figure(flyer, pose).map(layer => {
-    layer.map(tile => if tile.stone == :night { tile } else { Tile { ..tile, stone: :moonstone } })
-  })
-}
-
 // A row with a tile of each of these widths.
 fn strip(from: Point, to: Point, widths: [F64], stone: Stone) -> List<Tile> {
   step = (to - from) * (1.0 / F64(widths.size))

@@ -46,7 +46,8 @@ pub fn slow_motion_rate(shared_instants: [Int], time: F64) -> F64 {
   0.2 + 0.8 * (outside / 25.0).clamp(0.0, 1.0)
 }
 
-// Gold is for an instant when both fly, thin gold for the rest of a flyer's arc, and pale for a ghost.
+// Gold is for an instant when both fly, thin gold for the rest of a flyer's arc, and pale for a
+// ghost.
 pub type Metal = gold | thin_gold | pewter | pale
 
 // One tile of a trail, which reaches from where someone is at an instant to where they are next.

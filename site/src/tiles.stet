@@ -19,7 +19,6 @@ pub table Stone | hue: Int | saturation: Int | lightness: Int {
   marble        | 42       | 30              | 72
   ivory         | 42       | 60              | 88
   silver        | 220      | 14              | 80
-  moonstone     | 245      | 70              | 93
   skin          | 24       | 72              | 72
   coral         | 7        | 88              | 60
   turquoise     | 186      | 68              | 56

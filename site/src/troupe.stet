@@ -6,7 +6,7 @@ import ./point { Point }
 import ./pose { pose_at }
 import ./rig { Flyer, pair }
 import ./show
-import ./tiles { Patch, course, set_in_mortar }
+import ./tiles { course, set_in_mortar }
 import ./tilework { Tilework }
 
 // In instants.
@@ -28,18 +28,17 @@ pub view Troupe() {
 
 view Figure(flyer: Flyer) {
   live at = flyer_at(show.performance, flyer, show.time)
+  live layers = @figures.of(flyer)
 
   <g class="flyer {flyer.name}" transform="translate({@at.x} {@at.y})">
-    <Inlay flyer={flyer} layers={@figures.of(flyer)}/>
-  </g>
-}
-
-// A figure's tiles, facing the way that this flyer does.
-pub view Inlay(flyer: Flyer, layers: [List<Patch>]) {
-  <g transform="scale({flyer.facing} 1)">
-    // A dark outline sets the figure off from the tiles behind it.
-    <path class="outline" d={layers.flat_map(layer => layer.map(patch => patch.outline)).join("")}/>
-    for i, layer in layers key i { <Tilework patches={layer} joint={1.1}/> }
+    <g transform="scale({flyer.facing} 1)">
+      // A dark outline sets the figure off from the gold behind it.
+      <path
+        class="outline"
+        d={@layers.flat_map(layer => layer.map(patch => patch.outline)).join("")}
+      />
+      for i, layer in @layers key i { <Tilework patches={layer} joint={1.1}/> }
+    </g>
   </g>
 }
 
