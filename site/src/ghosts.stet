@@ -6,6 +6,8 @@ import ./rig { Flyer, Pair, pair }
 import ./scene { Scene }
 import ./space { Vector, centimeter }
 
+part proofs/ghosts
+
 data Ghost { from: Vector, step: Vector }
 
 // A body's velocity is the step that it has just taken, which is its speed of half an instant ago.
@@ -43,6 +45,7 @@ pub fn Ghosts.fall(self, flyer: Flyer, scene: Scene) -> Int {
 // A ghost starts on its flyer, and always takes the same step. That's along the tangent to their
 // arc and at their speed, since it's the mean of their own steps just before and just after.
 pub proof fn a_ghost_keeps_its_flyers_speed(performance: Performance, flyer: Flyer, instant: Int) {
+  require 0 <= instant < performance.last_instant()
   claim if ghosts_of(performance) is some(ghosts) {
     ghosts.place(flyer, ghosts.start) == performance.scenes[ghosts.start].place(flyer)
   }
@@ -64,6 +67,8 @@ pub proof fn a_flyer_falls_from_their_ghost(performance: Performance, flyer: Fly
     ghosts.place(flyer, instant).x == scene.place(flyer).x
       and 2 * 50 * 50 * ghosts.fall(flyer, scene) == 981 * centimeter * instants * instants
   }
+
+  if has_fallen_freely(performance, flyer, instant) { steps_add_up(performance, flyer, instant) }
 }
 
 // This is what the ghosts are for. While both are falling, the plumb lines are vertical and equal,

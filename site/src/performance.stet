@@ -1,5 +1,6 @@
 // A routine played out from the perches to the end. All three mosaics are drawn from one of these.
 import ./approach { Approach, Share, closest_approach, is_within }
+import ./physics { gravity }
 import ./rig { Flyer, Routine }
 import ./scene { Scene, opening_scene }
 import ./space { Vector, centimeter }
@@ -17,6 +18,10 @@ pub type Performance { pub readonly routine: Routine, pub readonly scenes: List<
   // Nothing is staged. Each scene is what the physics makes of the one before.
   claim @scenes.size >= 1 and @scenes[0] == opening_scene(@routine)
   claim every i in 1..@scenes.size { @scenes[i] == @scenes[i - 1].next(@routine) }
+  // So from each scene to the next, only gravity acts on a flyer in the air.
+  claim every i in 1..@scenes.size {
+    every flyer: Flyer { moves_lawfully(flyer, @scenes[i - 1], @scenes[i]) }
+  }
   // Each is on their own bar until their cue, and never again.
   claim every i, scene in @scenes {
     scene.instant == i and every flyer: Flyer {
@@ -33,6 +38,18 @@ pub type Performance { pub readonly routine: Routine, pub readonly scenes: List<
       }
     }
   }
+
+// A velocity is the step that was just taken.
+spec fn moves_lawfully(flyer: Flyer, from: Scene, to: Scene) -> Bool {
+  (before, after) = (from.bodies.of(flyer), to.bodies.of(flyer))
+  after.at.x == before.at.x + after.velocity.x
+    and after.at.y == before.at.y + after.velocity.y
+    and if from.is_flying(flyer) {
+      after.velocity.x == before.velocity.x and after.velocity.y == before.velocity.y - gravity
+    } else {
+      true
+    }
+}
 
 pub fn Performance.new(routine: Routine) -> Performance {
   claim result.routine == routine
