@@ -73,8 +73,8 @@ The brief leaves these open, so they're the owner's later rules and the page's o
   floor up. A routine has one scale, across and up, at any time. The tent shrinks with the rig, and
   night sky fills the rest. "Close up" is the same with ghosts as without.
 - Its inscription gives the fall at the clock's instant, to the nearest centimeter, halves up. That
-  and its title have a row above the picture, with the switch on or off, so no words cover a ghost
-  and nothing moves when it's flipped.
+  and its title have room outside the picture, with the switch on or off. So no words cover a ghost,
+  and a flip doesn't shift the layout.
 - A press on a flyer takes the flyer. Any other takes a ghost if that or its track is nearer than
   any flyer or arc. The drag then keeps to the track, back to the second release at most.
 - The traveling mosaic shows the partner's ghost where the viewer's ghost would see it, in a halo.
@@ -92,7 +92,17 @@ routine overflows is only tested, on every one.
   while both hold a bar, unless the lines from the two to their pivots are within 1.5° of parallel.
   Both rest on the rule that a grip is never under 1/20 g. That the change is a turn is only tested.
 - Only gravity acts on a flyer in the air, and each instant of a performance is what the physics
-  makes of the one before. Gravity's strength is only tested.
+  makes of the one before.
+- There are ghosts just if there's a shared flight. Each starts on its flyer at the second release,
+  and takes the same step at every instant. That's the mean of its own flyer's steps just before and
+  just after, so it's along their tangent and at their speed.
+- At each instant from then until they catch or land, a flyer is straight below their ghost, by
+  exactly ½ × 9.81 × t² meters. So while both are falling, the falls are equal, and the ghosts see
+  each other exactly as the flyers do. Drawing that, between instants too, and the inscription are
+  only tested.
+- With ghosts, the audience's ceiling is a meter or more above both, up to and including the first
+  catch or landing. It's the lowest that is, or 11.3 m if that's more. Turning it into the picture's
+  frame is only tested.
 - Each lets go on cue. From the next instant, they catch the far bar as soon as it's free and within
   90 cm, or are in the net as soon as they've fallen that low. Nobody does either any sooner, and
   either counts to the end. A flyer is said to catch just if they do. Where the bars go is only
@@ -129,6 +139,8 @@ routine overflows is only tested, on every one.
 - Each flyer, until they catch or land, and each bar, until it's caught, is within 6 mm of a
   separate model made of textbook pendulums and parabolas. The model agrees on who catches and when,
   unless 6 mm of reach would decide it. It agrees on the closest gap between hands to within 12 mm.
+- Each ghost is within 2 cm of that model's, right to the end. Both are inside the audience's frame
+  for the whole shared flight, and that frame keeps its shape and stands on the floor.
 - The path turns, however slightly, at every instant after the start when one or both hold a bar,
   unless it's the one instant between a turn to the left and a turn to the right. Then its pace
   changes.
@@ -149,15 +161,19 @@ routine overflows is only tested, on every one.
 - Each caption's challenge can be won. The bends are large enough to see in those answers, and in
   the usual routine. The last second bows by over 15 cm in the fourth and seventh captions'
   answers, 11 cm in the sixth's, and 10 cm in the other two.
-- All that's drawn, and the controls. Page tests read back the flyers, the bars, the tiles, the marks
-  and the figures, compare places, gaps and speeds with ones worked out separately, and drag each
-  mosaic to see that the others follow. After each of their events, the clock has to be within the
-  performance. The backdrops and the flyers' looks were only checked by eye.
+- All that's drawn, and the controls. Page tests read back the flyers, the bars, the ghosts, the
+  tiles, the marks and the figures, compare places, gaps and speeds with ones worked out separately,
+  and drag each mosaic to see that the others follow. After each of their events, the clock has to be
+  within the performance. The backdrops and the figures' looks were only checked by eye.
 - One pointer holds the clock at a time, and a drag takes the flyer that it begins on. It never stops
-  short of the pointer, and reaches the start of any trail.
-- The traveling mosaic's writing is outside its picture at five widths, its tilework fills it, and the
-  page fits a screen of 1280 by 800. How quick the sliders are was only measured by hand.
-- A routine survives a reload, and Back recovers one that a button has replaced.
+  short of the pointer, and reaches the start of any trail. A press on a ghost or its track takes
+  that, unless a flyer is in the way.
+- Each large mosaic's writing is outside its picture at five widths or more, and moving time shifts
+  nothing. Their tilework fills them, and the page fits a screen of 1280 by 800. How quick the
+  sliders are was only measured by hand.
+- The halo is behind the partner and the gold tiles, and clear of the arrow's words.
+- A routine survives a reload, and Back recovers one that a button has replaced. The Ghosts switch
+  survives a reload, Back and Forward, and the third caption puts it back as it found it.
 
 No rule is left to a check as the page runs, apart from Stet's own guards on ranges and overflow.
 
@@ -168,11 +184,11 @@ every routine.
 
 | Part | Files |
 |-|-|
-| The rules | space, approach, physics, rig, scene, performance, dials, story, address |
-| From a performance to shapes and words | point, motion, framing, arrow, timeline, pose, netting, words |
+| The rules | space, approach, physics, rig, scene, performance, ghosts, dials, story, address |
+| From a performance to shapes and words | point, motion, framing, arrow, handles, timeline, pose, netting, words |
 | Laying tiles | tiles, backdrops, rings, figure |
 | The one routine and the one clock | show |
-| The mosaics | audience, traveler, border, which share scrubber, trail, troupe and tilework |
+| The mosaics | audience, traveler, border, which share scrubber, trail, troupe, apparitions and tilework |
 | The rest of the page | app, placard, sliders, outcome, transport |
 
 The page uses Stet's look, icons and router. It leaves out extra/zoomable, since a drag there pans

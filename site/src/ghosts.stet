@@ -86,6 +86,7 @@ pub proof fn both_fall_alike(performance: Performance, viewer: Flyer, instant: I
       and ghosts.sighting(viewer, instant) == scene.sighting(viewer)
   }
 
+  // Each has fallen for the same time, and how far depends on nothing else.
   if instant >= performance.second_release() {
     a_flyer_falls_from_their_ghost(performance, :galla, instant)
     a_flyer_falls_from_their_ghost(performance, :teo, instant)
