@@ -58,6 +58,20 @@ The brief leaves these open, so they're the owner's later rules and the page's o
 - Slow motion runs at one speed throughout the shared flight, so a steady pace looks steady.
 - In the audience's mosaic, lone flight is gold, but as fine as the swing's trail.
 
+### A miss
+
+- A miss says how much farther that flyer would have had to reach, at the whole instant when they
+  came nearest to catching. A tie goes to the earlier instant. The figure is rounded up to a
+  centimeter, even from a fraction of a micrometer, and is in meters from 100 cm on.
+- Only instants when longer arms would have made a catch count. Those are after the flyer's own
+  release, before they land, and from their partner's release on. So a bar that's still held doesn't
+  count, however near it comes.
+- A flyer who is in the net by the time that their partner lets go has no such instant, and no reach
+  would have helped. That reads just "misses", with nothing to press. The ticket left this open.
+- Pressing the words stops the clock at that instant. It changes nothing else, and is no step for
+  the browser's Back. "catches" can't be pressed.
+- No control moves when a catch becomes a miss, or a figure gets longer.
+
 ### The ghosts
 
 - "Ghosts" is off at first, and flipping it never moves or stops the clock. The address keeps it, as
