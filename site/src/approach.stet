@@ -40,7 +40,7 @@ pub fn closest_approach(from: Vector, to: Vector) -> Approach {
   Approach { share, gap }
 }
 
-fn root_rounded_up(number: Int) -> Int {
+pub fn root_rounded_up(number: Int) -> Int {
   if number == 0 { 0 } else { (number - 1).isqrt() + 1 }
 }
 

@@ -1,8 +1,8 @@
 // A routine played out from the perches to the end. All three mosaics are drawn from one of these.
 import ./approach { Approach, Share, closest_approach, is_within }
-import ./physics { gravity }
+import ./physics { gravity, net_height }
 import ./rig { Flyer, Routine }
-import ./scene { Scene, opening_scene }
+import ./scene { Scene, is_within_reach, opening_scene }
 import ./space { Vector, centimeter }
 
 // Hands whose palms come this close brush fingers.
@@ -21,6 +21,10 @@ pub type Performance { pub readonly routine: Routine, pub readonly scenes: List<
   // So from each scene to the next, only gravity acts on a flyer in the air.
   claim every i in 1..@scenes.size {
     every flyer: Flyer { moves_lawfully(flyer, @scenes[i - 1], @scenes[i]) }
+  }
+  // And a fall ends just when it reaches the net, or a free bar.
+  claim every i in 1..@scenes.size {
+    every flyer: Flyer { arrives_lawfully(flyer, @scenes[i - 1], @scenes[i]) }
   }
   // Each is on their own bar until their cue, and never again.
   claim every i, scene in @scenes {
@@ -49,6 +53,15 @@ spec fn moves_lawfully(flyer: Flyer, from: Scene, to: Scene) -> Bool {
     } else {
       true
     }
+}
+
+spec fn arrives_lawfully(flyer: Flyer, from: Scene, to: Scene) -> Bool {
+  if not from.is_flying(flyer) { return from.has_arrived(flyer) == to.has_arrived(flyer) }
+
+  is_free = to.supports.of(flyer.partner()) != :own_bar
+  is_near = is_within_reach(to.place(flyer), to.bars.of(flyer.partner()).at)
+  if to.place(flyer).y <= net_height { return to.supports.of(flyer) == :net }
+  if is_free and is_near { to.supports.of(flyer) == :far_bar } else { to.is_flying(flyer) }
 }
 
 pub fn Performance.new(routine: Routine) -> Performance {

@@ -94,7 +94,7 @@ pub fn Scene.next(self, routine: Routine) -> Scene {
 }
 
 // Within 90 cm, leaving out any fraction of a micrometer.
-spec fn is_within_reach(flyer: Vector, bar: Vector) -> Bool {
+pub spec fn is_within_reach(flyer: Vector, bar: Vector) -> Bool {
   (across, up, too_far) = (bar.x - flyer.x, bar.y - flyer.y, 90 * centimeter + 1)
   across * across + up * up < too_far * too_far
 }
