@@ -3,7 +3,8 @@
 import /site/src/arrow { arrow_place }
 import /site/src/framing { audience_frame, whole_line_frame }
 import /site/src/ghosts { ghosts_of }
-import /site/src/motion { Step, drift }
+import /site/src/miss { nearest_miss }
+import /site/src/motion { Step, bar_at, drift, flyer_at }
 import /site/src/performance { Performance }
 import /site/src/physics { gravity }
 import /site/src/point { Point }
@@ -11,7 +12,7 @@ import /site/src/rig { Flyer, Pair }
 import /site/src/scene { Scene, Support }
 import /site/src/space { Vector, centimeter, instants_per_second, meter }
 import /site/src/timeline { Timeline, border_width }
-import ./textbook { Snapshot, Spot, catch_instant, least_gap, reach }
+import ./textbook { Snapshot, Spot, catch_instant, least_gap, least_shortfall, reach, shortfall }
 
 // How far the page may be from the textbook, in meters. By the end of a long flight, moving in
 // whole instants has cost it up to 3.8 mm, and counting in whole micrometers another 1.4.
@@ -36,9 +37,11 @@ pub type Rule =
   | the_arrow_keeps_off_the_line
   | the_ghosts_are_shown
   | the_pass_is_the_very_closest
+  | a_miss_is_as_it_is_drawn
   | flyers_follow_the_textbook
   | bars_follow_the_textbook
   | catches_follow_the_textbook
+  | misses_follow_the_textbook
   | the_gap_follows_the_textbook
   | ghosts_follow_the_textbook
 
@@ -66,6 +69,7 @@ fn Rule.holds(self, performance: Performance, solos: Pair<[Snapshot]>) -> Bool {
     :the_arrow_keeps_off_the_line => Flyer.all.all(viewer => arrow_is_clear(performance, viewer))
     :the_ghosts_are_shown => ghosts_are_shown(performance)
     :the_pass_is_the_very_closest => pass_is_exact(performance)
+    :a_miss_is_as_it_is_drawn => Flyer.all.all(flyer => miss_is_drawn(performance, flyer))
     :flyers_follow_the_textbook => always(scenes, (scene, flyer) => {
       scene.has_arrived(flyer) or is_at(scene.place(flyer), solos.of(flyer)[scene.instant].flyer)
     })
@@ -74,6 +78,7 @@ fn Rule.holds(self, performance: Performance, solos: Pair<[Snapshot]>) -> Bool {
       is_caught or is_at(scene.bars.of(owner).at, solos.of(owner)[scene.instant].bar)
     })
     :catches_follow_the_textbook => Flyer.all.all(flyer => catch_agrees(scenes, flyer, solos))
+    :misses_follow_the_textbook => Flyer.all.all(flyer => miss_agrees(performance, flyer, solos))
     :the_gap_follows_the_textbook => gap_agrees(performance, solos)
     :ghosts_follow_the_textbook => ghosts_agree(performance, solos)
   }
@@ -246,6 +251,16 @@ fn pass_is_exact(performance: Performance) -> Bool {
     and pass.is_brush() == (gap <= 12.0)
 }
 
+// This follows the claims on a miss into the picture's own centimeters, at the time that a press
+// shows. The flyer is in the air, and short of the bar by the figure or under a centimeter less.
+fn miss_is_drawn(performance: Performance, flyer: Flyer) -> Bool {
+  miss = nearest_miss(performance, flyer) else return true
+  time = F64(miss.instant)
+  to_the_bar = bar_at(performance, flyer.partner(), time) - flyer_at(performance, flyer, time)
+  spare = F64(90 + miss.centimeters) - to_the_bar.dot(to_the_bar).sqrt()
+  performance.scenes[miss.instant].is_flying(flyer) and -1e-9 <= spare < 1.0
+}
+
 fn is_at(place: Vector, spot: Spot, within: F64 = tolerance) -> Bool {
   spot.is_within(within, Spot { x: F64(place.x) / 1e6, y: F64(place.y) / 1e6 })
 }
@@ -258,6 +273,20 @@ fn catch_agrees(scenes: [Scene], flyer: Flyer, solos: Pair<[Snapshot]>) -> Bool 
   latest = catch_instant(own, partners, reach - tolerance) else miss
   caught = scenes.find_where(scene => scene.supports.of(flyer) == :far_bar) else miss
   soonest <= caught <= latest
+}
+
+// A slightly lower net could give a flyer one more chance, and a slightly higher one could take
+// their last away. Having no chance counts as missing by more than any figure.
+fn miss_agrees(performance: Performance, flyer: Flyer, solos: Pair<[Snapshot]>) -> Bool {
+  if performance.catches(flyer) { return nearest_miss(performance, flyer) is none }
+
+  (own, partners) = (solos.of(flyer), solos.of(flyer.partner()))
+  least = least_shortfall(own, partners, -tolerance)
+  most = least_shortfall(own, partners, tolerance)
+  miss = nearest_miss(performance, flyer) else return most == F64.infinity()
+  figure = F64(miss.centimeters) / 100.0
+  least - tolerance <= figure < most + tolerance + 0.01
+    and shortfall(own, partners, miss.instant) <= most + tolerance
 }
 
 fn gap_agrees(performance: Performance, solos: Pair<[Snapshot]>) -> Bool {

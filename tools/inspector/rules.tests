@@ -39,6 +39,11 @@ test "the textbook notices a cue that's one instant late" {
   ]
 }
 
+test "the textbook notices a miss that's understated or overstated" {
+  expected = routine_of((95, 98), (each(78, 80), 100))
+  expect judged_against(routine_of((95, 98), (79, 100)), expected).has(:misses_follow_the_textbook)
+}
+
 test "Galla makes a catch that she'd miss if a held bar stayed in line with its flyer" {
   routine = routine_of((94, 98), (82, 110))
   expect Performance(routine).catches(:galla) and broken_by(routine).is_empty()

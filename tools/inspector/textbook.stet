@@ -103,6 +103,24 @@ pub fn catch_instant(own: [Snapshot], partners: [Snapshot], arms: F64) -> Int? {
   panic("a flight never came down")
 }
 
+// How much longer a flyer's arms would have had to be, to catch at their best chance. A chance comes
+// after they let go, once their partner has, and while they're over this far above the net.
+pub fn least_shortfall(own: [Snapshot], partners: [Snapshot], clearance: F64) -> F64 {
+  var least = F64.infinity()
+  for now in 1..=last_instant {
+    if own[now].flyer.y <= net_height + clearance { break }
+    if own[now - 1].flight is none or partners[now].flight is none { continue }
+    least = min(least, shortfall(own, partners, now))
+  }
+
+  least
+}
+
+pub fn shortfall(own: [Snapshot], partners: [Snapshot], now: Int) -> F64 {
+  to_the_bar = partners[now].bar - own[now].flyer
+  to_the_bar.dot(to_the_bar).sqrt() - reach
+}
+
 // The least distance between their hands at any time from this instant to the next.
 pub fn least_gap(galla: [Snapshot], teo: [Snapshot], now: Int) -> F64 {
   // Each reaches 75 cm ahead. She reaches 40 cm down, and he 40 cm up.
