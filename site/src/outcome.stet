@@ -1,6 +1,7 @@
+import ./miss { nearest_miss }
 import ./rig { Flyer }
 import ./show
-import ./words { hands }
+import ./words { hands, misses_by }
 
 // How the routine turns out, wherever the clock is.
 pub view Outcome() {
@@ -9,14 +10,21 @@ pub view Outcome() {
       <dt>"Their hands"</dt>
       <dd class.brush={show.pass?.is_brush() == true}>{hands(show.pass)}</dd>
     </div>
-    for flyer in Flyer.all {
-      catches = show.performance.catches(flyer)
-      <div class={flyer.name}>
-        <dt>{flyer.title}</dt>
-        <dd class.miss={not catches}>
-          if catches { "catches" } else { "misses" }
-        </dd>
-      </div>
-    }
+    for flyer in Flyer.all { <Verdict flyer={flyer}/> }
   </dl>
+}
+
+view Verdict(flyer: Flyer) {
+  live miss = nearest_miss(show.performance, flyer)
+
+  <div class={flyer.name}>
+    <dt>{flyer.title}</dt>
+    if show.performance.catches(flyer) {
+      <dd>"catches"</dd>
+    } else if @miss is some(miss) {
+      <dd class="miss">{misses_by(miss)}</dd>
+    } else {
+      <dd class="miss">"misses"</dd>
+    }
+  </div>
 }

@@ -32,7 +32,7 @@ test "a change sets the clock to the moment they pass" {
 test "if Teo lets go early, only he misses, and he comes to rest in the net" {
   tab = open_worked_example()
   tab.type("Teo lets go at", "88")
-  expect tab.texts(css("#outcome dd")) == ["17 cm apart", "catches", "misses"]
+  expect tab.texts(css("#outcome dd")) == ["17 cm apart", "catches", "misses by 90 cm"]
 
   tab.type("Time", "203")
   expect -220.0 < shift(tab, "#audience .flyer.teo").y < -130.0
@@ -51,7 +51,7 @@ test "if one lands before the other lets go, their hands never pass" {
   tab = open_worked_example()
   tab.type("Galla lets go at", "75")
   tab.type("Teo lets go at", "125")
-  expect tab.texts(css("#outcome dd")) == ["never pass", "misses", "misses"]
+  expect tab.texts(css("#outcome dd")) == ["never pass", "misses", "misses by 4.42 m"]
   expect tab.value("Time") == "125"
 }
 
@@ -70,7 +70,8 @@ test "the marks under a slider say who catches when it's moved there" {
     })
 
     tab.type(label, "{setting}")
-    expect tab.texts(css("#outcome :is(.galla, .teo) dd")).join(" ") == forecast.join(" ")
+    verbs = tab.texts(css("#outcome :is(.galla, .teo) dd")).map(words => Text(words.cut(' ').0))
+    expect verbs.join(" ") == forecast.join(" ")
   }
 }
 

@@ -2,6 +2,7 @@
 import ./approach { Share }
 import ./dials { Dial }
 import ./ghosts { Ghosts }
+import ./miss { Miss }
 import ./performance { Pass }
 import ./rig { Flyer }
 import ./scene { Scene }
@@ -19,6 +20,12 @@ pub fn setting(dial: Dial, reading: Int) -> Text {
 pub fn hands(closest: Pass?) -> Text {
   pass = closest else return "never pass"
   if pass.is_brush() { "brush" } else { "{pass.gap.ceil_div(centimeter)} cm apart" }
+}
+
+pub fn misses_by(miss: Miss) -> Text {
+  if miss.centimeters < 100 { return "misses by {miss.centimeters} cm" }
+
+  "misses by {meters(miss.centimeters * centimeter)}"
 }
 
 pub fn what_is_seen(scene: Scene, viewer: Flyer) -> Text {
@@ -69,3 +76,6 @@ expect [0, 4_904_999, 4_905_000, 9_995_000].map(meters) == ["0.00 m", "4.90 m", 
 expect seconds(87) == "1.74 s"
 expect hands(Pass { instant: 0, share: Share { part: 0, whole: 1 }, gap: 120_000 }) == "brush"
 expect hands(Pass { instant: 0, share: Share { part: 0, whole: 1 }, gap: 120_001 }) == "13 cm apart"
+
+expect [1, 99, 100, 102].map(centimeters => misses_by(Miss { instant: 0, centimeters }))
+  == ["misses by 1 cm", "misses by 99 cm", "misses by 1.00 m", "misses by 1.02 m"]
