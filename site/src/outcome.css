@@ -6,3 +6,13 @@ dd { margin: 0; font: 1.2rem/1.625rem var(--font-heading); white-space: nowrap }
 
 .brush { color: var(--gold) }
 .miss { font-style: italic; opacity: 0.6 }
+
+button {
+  color: inherit;
+  font: inherit;
+  font-style: italic;
+  text-decoration: underline 1px var(--costume);
+  text-underline-offset: 0.2em;
+  outline-offset: 0;
+}
+button:hover { color: var(--costume) }

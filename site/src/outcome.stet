@@ -22,7 +22,15 @@ view Verdict(flyer: Flyer) {
     if show.performance.catches(flyer) {
       <dd>"catches"</dd>
     } else if @miss is some(miss) {
-      <dd class="miss">{misses_by(miss)}</dd>
+      <dd>
+        <button
+          class="link"
+          title="Show when {flyer.title} came nearest"
+          on.click={show.seek(F64(miss.instant))}
+        >
+          {misses_by(miss)}
+        </button>
+      </dd>
     } else {
       <dd class="miss">"misses"</dd>
     }
