@@ -9,8 +9,9 @@ Set how high each starts and when each lets go. Drag any mosaic to move time in 
 Play and the time slider, which also work from the keyboard. Turn on "Ghosts" to see where each would
 go without gravity, and that both fall equally far below that. Seven captions lead you to lengthen
 the border, and to make their hands brush while both still catch. The marks under a slider say who
-would catch at each setting, and the address keeps your routine, so you can send it to someone. The
-browser's Back undoes a change to it.
+would catch at each setting. A miss says by how much, and pressing its words shows that instant. The
+address keeps your routine, so you can send it to someone, and the browser's Back undoes a change to
+it.
 
 It's written in Stet, whose pages are experimental. This one has only been tried in Chromium.
 
@@ -121,6 +122,12 @@ routine overflows is only tested, on every one.
   90 cm, or are in the net as soon as they've fallen that low. Nobody does either any sooner, and
   either counts to the end. A flyer is said to catch just if they do. Where the bars go is only
   tested.
+- A miss has a figure just if the flyer never catches and had a chance to. A chance is an instant
+  when the physics would have given them the catch, had the bar been within 90 cm. The miss's instant
+  is the nearest chance, and the earliest of any that tie.
+- That figure is at least 1 cm, and is never too small: arms that much longer would reach the bar at
+  that instant. A centimeter less wouldn't reach it at any chance. The words for the figure, and
+  what a press does, are only tested.
 - A bar acts on its flyer along the line to its pivot, and at no more than 10 g on anyone who is a
   meter or more below that. It never pushes on anyone who is already moving away from the pivot.
 - The net never pulls down, never speeds up or reverses a slide, and does nothing to anyone above
@@ -153,6 +160,9 @@ routine overflows is only tested, on every one.
 - Each flyer, until they catch or land, and each bar, until it's caught, is within 6 mm of a
   separate model made of textbook pendulums and parabolas. The model agrees on who catches and when,
   unless 6 mm of reach would decide it. It agrees on the closest gap between hands to within 12 mm.
+- Each miss's figure is that model's, to within 6 mm and the rounding up, and at its instant the model
+  is within 6 mm of its own nearest. A chance within 6 mm of the net may count or not. The places that
+  the mosaics draw for that instant have the flyer in the air, and that far short of the bar.
 - Each ghost is within 2 cm of that model's, right to the end. Both are inside the audience's frame
   for the whole shared flight, and that frame keeps its shape and stands on the floor.
 - The path turns, however slightly, at every instant after the start when one or both hold a bar,
@@ -185,6 +195,9 @@ routine overflows is only tested, on every one.
 - Each large mosaic's writing is outside its picture at five widths or more, and moving time shifts
   nothing. Their tilework fills them, and the page fits a screen of 1280 by 800. How quick the
   sliders are was only measured by hand.
+- A press on a miss, by pointer, finger or keyboard, stops all three mosaics at its instant, and
+  leaves the sliders, the switches, the caption, the address and Back alone. At 1280 by 800 and on a
+  phone 320 wide, the figures can be read whole, and no control moves as they change.
 - The halo is behind the partner and the gold tiles, and clear of the arrow's words.
 - A routine survives a reload, and Back recovers one that a button has replaced. The Ghosts switch
   survives a reload, Back and Forward, and the third caption puts it back as it found it.
@@ -198,7 +211,7 @@ every routine.
 
 | Part | Files |
 |-|-|
-| The rules | space, approach, physics, rig, scene, performance, ghosts, dials, story, address |
+| The rules | space, approach, physics, rig, scene, performance, miss, ghosts, dials, story, address |
 | From a performance to shapes and words | point, motion, framing, arrow, handles, timeline, pose, netting, words |
 | Laying tiles | tiles, backdrops, rings, figure |
 | The one routine and the one clock | show |
