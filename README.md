@@ -99,57 +99,74 @@ The brief leaves these open, so they're the owner's later rules and the page's o
 
 ## What's proved
 
-These hold for any step or performance that's worked out without a number overflowing. That no
-routine overflows is only tested, on every one.
+The proofs are about the numbers that the page works out. They leave out three things, which are
+only tested:
 
+- Turning those numbers into pictures and words, and all that the controls do.
+- That each performance runs on until both have caught or landed, and no number overflows.
+- Where the bars go, and how a flyer moves on a bar or in the net. The limits below on those two
+  forces are proved. That they're the forces a flyer gets, and that a swing is a true pendulum's,
+  aren't.
+
+### The straight line
+
+- Only gravity acts on a flyer in the air. Nothing is staged: each instant is what the physics makes
+  of the one before.
 - While both are falling, each sees the other take exactly the same step at every instant.
-- While one is falling and the other holds a bar, that step changes at every instant. So it does
-  while both hold a bar, unless the lines from the two to their pivots are within 1.5° of parallel.
-  Both rest on the rule that a grip is never under 1/20 g. That the change is a turn is only tested.
-- Only gravity acts on a flyer in the air, and each instant of a performance is what the physics
-  makes of the one before.
-- There are ghosts just if there's a shared flight. Each starts on its flyer at the second release,
-  and takes the same step at every instant. That's the mean of its own flyer's steps just before and
-  just after, so it's along their tangent and at their speed.
-- At each instant from then until they catch or land, a flyer is straight below their ghost, by
-  exactly ½ × 9.81 × t² meters. So while both are falling, the falls are equal, and the ghosts see
-  each other exactly as the flyers do. Drawing that, between instants too, and the inscription are
-  only tested.
-- With ghosts, the audience's ceiling is a meter or more above both, up to and including the first
-  catch or landing. It's the lowest that is, or 11.3 m if that's more. Turning it into the picture's
-  frame is only tested.
-- Each lets go on cue. From the next instant, they catch the far bar as soon as it's free and within
-  90 cm, or are in the net as soon as they've fallen that low. Nobody does either any sooner, and
-  either counts to the end. A flyer is said to catch just if they do. Where the bars go is only
-  tested.
-- A miss has a figure just if the flyer never catches and had a chance to. A chance is an instant
-  when the physics would have given them the catch, had the bar been within 90 cm. The miss's instant
-  is the nearest chance, and the earliest of any that tie.
-- That figure is at least 1 cm, and is never too small: arms that much longer would reach the bar at
-  that instant. A centimeter less wouldn't reach it at any chance. The words for the figure, and
-  what a press does, are only tested.
-- A bar acts on its flyer along the line to its pivot, and at no more than 10 g on anyone who is a
+- While one is falling and the other holds a bar, that step changes at every instant. It also changes
+  while both hold a bar, unless the two hang within 1.5° of parallel. Both rest on the rule that a
+  grip is never under 1/20 g. That the path turns, and doesn't just change pace, is only tested.
+
+### Catches and misses
+
+- Each lets go on cue. At every later instant, a falling flyer is in the net if they've fallen that
+  low, and otherwise catches the far bar if it's free and within 90 cm. Nobody lands or catches in any
+  other way, and either lasts to the end.
+- A flyer counts as catching just if they do.
+- A miss has a figure just if the flyer had a chance. A chance is an instant when they would have
+  caught the bar, had it been within 90 cm. The miss's instant is the chance when the bar was nearest,
+  and the earliest in a tie.
+- The figure is at least 1 cm, and is never too small: arms that much longer would reach the bar at
+  that instant. A centimeter less wouldn't reach it at any chance.
+- A bar pulls or pushes only along the line to its pivot, and at no more than 10 g on anyone who is a
   meter or more below that. It never pushes on anyone who is already moving away from the pivot.
 - The net never pulls down, never speeds up or reverses a slide, and does nothing to anyone above
-  it. It bears the whole weight of anyone who is still sinking 25 cm down. That it's soft is only
-  tested.
-- The list that the border is drawn from has exactly the instants when both are in flight, and they
-  run unbroken from the second cue.
-- The lists that the arcs and the line are drawn from have the performance's own places at each
-  instant, and are gold just while both are in flight. Scaling them for the picture is only tested.
-- The traveling mosaic's height leaves a meter to spare around every gold tile's middle line, for
-  either viewer. It's the least that does, or 6.7 m if that's more. Turning it into the picture's
-  frame is only tested.
-- The gap that's reported is the very least between their hands at any moment of the shared flight,
-  rounded up to a micrometer, and they're that close at the moment that's reported. Between two
-  instants, each is taken to see the other move steadily. Where the hands are on the flyers, and the
-  words for the gap, are only tested.
-- "50 tiles" is met just if they share at least that many instants, and so on for 60; "both catch"
-  just if each does; and "hands brush" just if they come within 12 cm at any such moment. A challenge
-  is won just if all its aims are met.
-- The list that a slider's marks are drawn from has one for each setting, which says who catches
-  there. Changing one setting of a routine leaves the other three alone.
-- A routine reads back from the text that's written for the address.
+  it. It pushes up with at least the weight of anyone who is 25 cm or more down and still sinking.
+  That it's soft is only tested.
+
+### Hands, challenges and sliders
+
+- The gap between their hands is the very least at any moment of the shared flight, rounded up to a
+  micrometer. They're that close at the moment they pass. Between two instants, each is taken to see
+  the other move steadily. Where the hands are on the flyers is only tested.
+- "50 tiles" and "60 tiles" are met just if they share at least that many instants, "both catch" just
+  if each does, and "hands brush" just if that gap is 12 cm or less. A challenge is won just if all
+  its aims are met.
+- A slider has one mark for each setting, which says who catches there. Changing one setting leaves
+  the other three alone.
+- Any routine that's written for the address reads back the same. Keeping the address up to date, for
+  a reload or for Back, is only tested.
+
+### The ghosts
+
+- There are ghosts just if there's a shared flight. Each starts on its flyer at the second release,
+  and takes the same step at every instant. That step is the mean of the flyer's steps just before and
+  just after that, so it's along their tangent and at their speed.
+- At each instant from then until they catch or land, a flyer is straight below their ghost, by
+  exactly ½ × 9.81 × t² meters. So while both are falling, the falls are equal, and the ghosts see
+  each other exactly as the flyers do.
+
+### The mosaics
+
+- The border has a tile for just those instants when both are in flight. They run unbroken from the
+  second release.
+- The two arcs and the partner's path have the performance's own places at each instant. Their broad
+  gold tiles are for just the same instants as the border's.
+- The traveling mosaic leaves a meter to spare around the middle of the whole gold line, for either
+  viewer. Its height is the least that does, or 6.7 m if that's more.
+- With ghosts, the top of the audience's mosaic is a meter or more above the middle of each, up to and
+  including the first catch or landing. It's no higher than that needs, or 11.3 m if that's more.
+- "Close up" uses neither of those heights, and may cut off the line or a ghost.
 
 ## What's only tested
 
