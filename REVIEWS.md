@@ -68,3 +68,61 @@ this is a small one.
 - **On a phone, a scroll that starts on a slider changes the routine.** At 390 by 800, a swipe straight
   down from the left of "Teo lets go at" scrolled the page, and also moved it from 2.00 s to 1.58 s.
   That's how Chromium's sliders behave, but the mosaics put time back after a scroll.
+
+## 2027-01-08, a second look, of commit 8eb45b0
+
+One small bug, in dragging. The code hasn't changed since the review above, so its three still stand.
+
+### What was tried
+
+This looked where that review didn't. It was on the built page in Chromium, unless it says otherwise.
+
+- All 1,147,041 routines as JavaScript in Chromium, by a scratch page that calls the same rules. None
+  panicked. A hash of the last places, tile counts, gaps, misses, frames and inscriptions matches
+  native code's.
+- Presses all over both flyers' figures, where they're nearest each other, on nine routines. Also
+  touches that begin on the spark, the arrow, the halo or a plumb line. None left the clock held.
+- Natively, on twelve routines: a pointer that follows each trail from end to end, both ways, and a
+  press on each of its tiles. Time only went astray where a trail doubles back, as README.md allows.
+- Seven quick Backs with Ghosts on, a new change after Back, a button just after a drag, and coming
+  back from another page with the browser's page cache on and off. No routine was lost.
+- Play on a processor slowed up to six times, a tab frozen during play, and 1,500 changes of routine,
+  which left no leak to speak of.
+- All seven captions at ten window sizes. Also larger text, other fonts, and high contrast.
+
+### The bug
+
+**Where the flyers overlap, a press on Teo takes Galla, who is hidden behind him there.**
+
+- Input: at 1280 by 800, open `/?routine=93-98-91-104`, the fifth caption's answer, and set the time
+  to 2.36 s. In the audience's mosaic, press at (804, 135). That's Teo's raised hand, drawn in front of
+  Galla. Drag forward along his arc to (735, 137), his tile for 2.76 s.
+- Right answer: 2.76 s, with Teo under the pointer. README.md says that a press on a flyer takes the
+  flyer, and that a drag takes the flyer that it begins on. The same drag from lower on that arm, at
+  (795, 146), does give 2.76 s.
+- What it did: time ran backward, to 2.06 s, and Teo moved away from the pointer.
+- It happens close up too, and on the sixth and seventh captions' answers. On 86-98-95-100 at 2.34 s,
+  14 of 88 evenly spread presses on Teo took Galla. No press on Galla took Teo. Unlike bug 2 above,
+  the press is on a figure, not on a trail.
+
+### For the owner to decide
+
+- **A press on a near miss can show what looks like a catch.** On 75-96-83-98, press Teo's "misses by
+  6 cm". He's drawn with his hand on Galla's bar. On 883 routines, all misses of 6 cm or less, the bar
+  covers the middle of the hand at that instant. The figure is right, and limbs are only drawn, but
+  should the picture show a gap?
+- **Hands can be drawn touching while the page says that they're meters apart.** On 95-90-92-125 they
+  meet at 2.16 s, while Teo is on his bar, and "Their hands" reads "436 cm apart". Only the shared
+  flight counts, but the page doesn't say so. On 30,537 routines with no brush, the drawn hands come
+  within 10 cm. Both catch on none of those, so no challenge is affected.
+- **A finger can't drag a flyer down from their perch.** At 390 by 844 and 0.00 s, put a finger on
+  either flyer and follow their arc. It starts steeply, so it's taken for a scroll, and the clock ends
+  at 0.00 s. A mouse can do it. Sideways drags by finger work.
+- **On a phone, "Next" moves from under the finger.** At 390 by 844, it drops 53 px from the third
+  caption to the fourth. Six taps on one spot get no farther than "4 of 7".
+- **In high contrast, the sliders have no marks, and an aim that's met looks unmet.** With forced
+  colors, the encore's answer shows its praise under three empty boxes, and the page still says "The
+  marks show who would reach the far bar".
+- **The fit depends on the fonts.** With only the DejaVu fonts, which are wide, the page is 811 to
+  827 px high at 1280 by 800. At 390 by 844 on 95-98-80-100, the time slider shifts by 8 px as time
+  moves. Of the five fonts that the page names, only Liberation Serif was here to try.
