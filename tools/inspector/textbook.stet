@@ -103,8 +103,8 @@ pub fn catch_instant(own: [Snapshot], partners: [Snapshot], arms: F64) -> Int? {
   panic("a flight never came down")
 }
 
-// How much longer a flyer's arms would have had to be, to catch at their best chance. A chance comes
-// after they let go, once their partner has, and while they're over this far above the net.
+// How much longer a flyer's arms would have had to be, to catch at their best chance. A chance
+// comes after they let go, once their partner has, and while they're over this far above the net.
 pub fn least_shortfall(own: [Snapshot], partners: [Snapshot], clearance: F64) -> F64 {
   var least = F64.infinity()
   for now in 1..=last_instant {
