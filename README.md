@@ -27,8 +27,9 @@ The brief leaves these open, so they're the owner's later rules and the page's o
 
 - An instant is 1/50 s. The physics counts in whole micrometers, with gravity of 9.81 m/s² and no
   air. It moves each flyer by the forces on that flyer alone, and never aims for a line.
-- A flyer is a point at their middle, and swings as a pendulum. Their limbs are only drawn. The two
-  pass side by side, so they can overlap in a picture, and don't collide.
+- A flyer is a point at their middle, and swings as a pendulum. Their limbs are only drawn, so a near
+  miss may look like a touch. The two pass side by side, so they can overlap in a picture, and don't
+  collide.
 - A bar weighs next to nothing, and its ropes are rigid. A held bar isn't quite in line with its
   flyer, whose limbs are slow to turn. At each instant it keeps 4/5 of its offset from them, and goes
   to the nearest point that its ropes allow. So their own bar runs up to 10 cm ahead of them, which
@@ -44,7 +45,8 @@ The brief leaves these open, so they're the owner's later rules and the page's o
   at least 1/20 g and at most 10 g. Otherwise they fall into the net, which is a damped spring.
 - Hands brush just if they come within 12 cm at some moment from the second release up to the first
   catch or landing. The very closest that they come is the moment they pass, for the clock and the
-  spark. A wider gap is rounded up to a centimeter.
+  spark. A wider gap is rounded up to a centimeter. "Their hands" counts only that shared flight,
+  however near they're drawn at other times.
 - The traveling mosaic draws back just far enough to hold the whole gold line, with a meter to spare
   on every side. It never shows less than 20.8 m by 6.7 m, and shows that when there's no shared
   flight. A routine has one scale, across and up, at any time and for either viewer, who stays in the
@@ -55,6 +57,7 @@ The brief leaves these open, so they're the owner's later rules and the page's o
   line, except close up. So no words cover a gold tile.
 - A drag goes to the place on a trail that's nearest the pointer, right back to 0.00 s. Where a trail
   passes one spot twice, it keeps to the stretch that's nearer in time.
+- A steep drag by finger on a mosaic scrolls the page, and leaves the clock as it was.
 - The marks under the sliders are brought up to date once the sliders have rested for 80 ms.
 - Slow motion runs at one speed throughout the shared flight, so a steady pace looks steady.
 - In the audience's mosaic, lone flight is gold, but as fine as the swing's trail.
@@ -66,11 +69,12 @@ The brief leaves these open, so they're the owner's later rules and the page's o
   centimeter, even from a fraction of a micrometer, and is in meters from 100 cm on.
 - Only instants when longer arms would have made a catch count. Those are after the flyer's own
   release, before they land, and from their partner's release on. So a bar that's still held doesn't
-  count, however near it comes.
+  count, however near it comes, and the figure doesn't mention it.
 - A flyer who is in the net by the time that their partner lets go has no such instant, and no reach
-  would have helped. That reads just "misses", with nothing to press. The ticket left this open.
+  would have helped. That reads just "misses", with nothing to press.
 - Pressing the words stops the clock at that instant. It changes nothing else, and is no step for
-  the browser's Back. "catches" can't be pressed.
+  the browser's Back. It doesn't scroll, and "Close up" may leave that flyer out. "catches" can't be
+  pressed.
 - No control moves when a catch becomes a miss, or a figure gets longer.
 
 ### The ghosts
