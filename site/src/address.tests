@@ -1,4 +1,5 @@
-import test_tabs { BrowserTab, css, open_tab, wait }
+import test_tabs { css, open_tab, wait }
+import ./reading { settings }
 
 test "every routine reads back as it was written" (routine: Routine) {
   expect read_routine(write_routine(routine)) == routine
@@ -45,11 +46,6 @@ test "a reload keeps a run of quick changes" with test_tabs {
 }
 
 type Act = slide | show_me | reset | reload
-
-fn settings(tab: BrowserTab) -> Text {
-  sliders = ["Galla starts from", "Galla lets go at", "Teo starts from", "Teo lets go at"]
-  sliders.map(slider => tab.value(slider)).join("-")
-}
 
 test "the address always has the routine, and Back undoes a button" with test_tabs {
   set_time_limit(120s)

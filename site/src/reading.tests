@@ -47,3 +47,9 @@ pub fn line_ends(tab: BrowserTab, selector: Str) -> (Point, Point) {
 }
 
 pub fn open_with_ghosts(routine: Str) -> BrowserTab { open_tab("/?routine={routine}&ghosts=on") }
+
+// The routine that the sliders show, as the address writes it.
+pub fn settings(tab: BrowserTab) -> Text {
+  sliders = ["Galla starts from", "Galla lets go at", "Teo starts from", "Teo lets go at"]
+  sliders.map(slider => tab.value(slider)).join("-")
+}
