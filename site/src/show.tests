@@ -1,4 +1,4 @@
-import test_tabs { BrowserTab, open_tab, wait }
+import test_tabs { BrowserTab, css, open_tab, wait }
 import ./reading { settings }
 
 with test_tabs
@@ -46,4 +46,113 @@ test "a run of keys ends when the focus leaves its slider, but not at a pause" {
   wait(40s)
   tab.press("right")
   expect_history(tab, ["95-98-86-100", "95-103-86-100", "95-105-86-100"])
+}
+
+// Two sliders are enough, and random acts then often meet on one.
+table Slider | label: Str {
+  hers       | "Galla lets go at"
+  his        | "Teo lets go at"
+}
+
+type Act =
+  | key(Slider, is_right: Bool)
+  | drag(Slider, is_by_finger: Bool)
+  | press_elsewhere
+  | leave_the_slider
+  | pause
+  | reset
+  | back
+  | forward
+
+type Acts = List<Act> where 4 <= it.size <= 10
+
+// The browser's history as README.md describes it, and the slider whose run of keys is going on.
+type History { routines: List<Text> = ["95-98-86-100"], at: Int = 0, run: Slider? = none }
+
+fn History.record(edit self, routine: Text, run: Slider? = none) {
+  if routine == @routines[@at] { return }
+  if run is none or run != @run { @at += 1 }
+  @routines = @routines[..@at] + [routine]
+  @run = run
+}
+
+// It ends in the half of the slider where the thumb wasn't.
+fn drag(tab: BrowserTab, slider: Slider, is_by_finger: Bool) {
+  before = tab.value(slider.label)
+  width = tab.bounding_box(slider.label).width
+  (from, to) = (0.5 * width, if before.size == 2 { 0.8 * width } else { 0.2 * width })
+  if is_by_finger {
+    tab.finger_down(slider.label, from, 12.0)
+    tab.finger_move(slider.label, to, 12.0)
+    tab.finger_up()
+  } else {
+    tab.point_at(slider.label, from, 12.0)
+    tab.pointer_down()
+    for x in [0.6 * width, to] { tab.point_at(slider.label, x, 12.0) }
+    tab.pointer_up()
+  }
+
+  expect tab.value(slider.label) != before
+}
+
+fn expect_steps_of(acts: [Act]) {
+  tab = open_tab("/")
+  var history = History {}
+  for act in acts {
+    match act {
+      :key(slider, is_right) => {
+        tab.press_in(slider.label, if is_right { "right" } else { "left" })
+        history.record(settings(tab), run: slider)
+      }
+      :drag(slider, is_by_finger) => {
+        drag(tab, slider, is_by_finger)
+        history.record(settings(tab))
+      }
+      :press_elsewhere => {
+        tab.finger_down(css("#border .scrubber"), 100.0, 0.0)
+        tab.finger_move(css("#border .scrubber"), 300.0, 0.0)
+        tab.finger_up()
+      }
+      :leave_the_slider => tab.focus("Show me")
+      :pause => wait(40s)
+      :reset => if tab.is_enabled("Back to their usual routine") {
+        tab.click("Back to their usual routine")
+        history.record("95-98-86-100")
+      }
+      :back => if history.at > 0 {
+        tab.back()
+        history = History { ..history, at: history.at - 1, run: none }
+      }
+      :forward => if history.at < history.routines.size - 1 {
+        tab.forward()
+        history = History { ..history, at: history.at + 1, run: none }
+      }
+    }
+
+    if history.run is some(slider) and not tab.is_focused(slider.label) { history.run = none }
+    expect settings(tab) == history.routines[history.at]
+  }
+
+  for _ in history.at + 1..history.routines.size { tab.forward() }
+  expect_history(tab, history.routines)
+}
+
+test "each drag, button or run of keys is one step, whatever comes between them" (acts: Acts) {
+  set_time_limit(120s)
+  expect_steps_of(acts)
+}
+
+test "only a change of focus or of routine splits a run of keys" {
+  set_time_limit(120s)
+  between = each<List<Act>>(
+    [:press_elsewhere],
+    [:drag(:his, is_by_finger: false)],
+    [:drag(:his, is_by_finger: true)],
+    [:drag(:hers, is_by_finger: true)],
+    [:back, :forward],
+    // This run ends where it began, so Back doesn't change the routine.
+    [:key(:his, is_right: false), :back],
+  )
+  key = Act.key(:his, is_right: true)
+  expect_steps_of([key] + between + [key, key])
 }
