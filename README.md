@@ -62,6 +62,13 @@ The brief leaves these open, so they're the owner's later rules and the page's o
 - Slow motion runs at one speed throughout the shared flight, so a steady pace looks steady.
 - In the audience's mosaic, lone flight is gold, but as fine as the swing's trail.
 
+### Back and the sliders
+
+- One step for the browser's Back is one drag, one tap, one button, or one run of keys on one slider.
+  A run ends when the focus leaves that slider, when something else changes the routine, or at Back
+  or Forward. A pause doesn't end it.
+- A drag reaches the address when it's let go, and is no step if it ends where it began.
+
 ### A miss
 
 - A miss says how much farther that flyer would have had to reach, at the whole instant when they

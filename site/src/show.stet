@@ -14,6 +14,15 @@ pub var is_slow_in_the_air = true
 pub var is_close_up = false
 pub var wants_ghosts = address_has_ghosts()
 
+data Grip { pointer: Int, time_before: F64, was_playing: Bool }
+
+// There's one clock, so one pointer holds it at a time, whichever mosaic or slider that's on.
+var grip: Grip? = none
+pub live holder: Int? = @grip?.pointer
+
+// The slider whose run of keys is still going on, and is the latest step in the browser's history.
+var slider_in_a_run: Text? = none
+
 pub live performance = Performance(@routine)
 pub live shared_instants = @performance.shared_instants()
 pub live pass = @performance.closest_pass()
@@ -54,12 +63,56 @@ pub fn set_close_up(is_on: Bool) { @is_close_up = is_on }
 pub fn set_ghosts(is_on: Bool) { @wants_ghosts = is_on }
 pub fn set_slow_motion(is_on: Bool) { @is_slow_in_the_air = is_on }
 
-// Changes the routine, as a step that the browser's Back undoes. A run of changes by the same named
-// gesture makes one step.
-pub fn rehearse(changed: Routine, gesture: Str = "") {
-  if changed != @routine { router.step(address_for(changed), name: gesture) }
-
+// Changes the routine, as a step that the browser's Back undoes.
+pub fn rehearse(changed: Routine) {
   stage(changed)
+  record_step()
+}
+
+// Changes the routine from a slider. A drag becomes a step when it's let go. A run of keys becomes
+// one at its first key, and the others bring that up to date.
+pub fn slide(changed: Routine, slider: Str) {
+  stage(changed)
+  if @grip is not none { return }
+
+  if @slider_in_a_run == slider {
+    router.replace(address_for(changed))
+  } else {
+    record_step(run_on: slider)
+  }
+}
+
+pub fn end_the_run() { @slider_in_a_run = none }
+
+fn record_step(run_on: Text? = none) {
+  if @routine == routine_in_address() { return }
+
+  router.step(address_for(@routine))
+  @slider_in_a_run = run_on
+}
+
+// Returns false if another pointer already holds the clock.
+pub fn take_hold(pointer: Int) -> Bool {
+  if @holder is some(other) and other != pointer { return false }
+
+  @grip = Grip { pointer, time_before: @time, was_playing: @is_playing }
+  true
+}
+
+pub fn let_go(pointer: Int) {
+  if @holder != pointer { return }
+
+  @grip = none
+  record_step()
+}
+
+// The browser cancels a touch that turns out to be a scroll, and scrolling shouldn't move time.
+pub fn put_back(pointer: Int) {
+  if @grip is some(held) and held.pointer == pointer {
+    seek(held.time_before)
+    if held.was_playing { play() }
+    @grip = none
+  }
 }
 
 // Shows the moment they pass, which is what a change is for.
@@ -100,6 +153,14 @@ task follow_back_and_forward {
   restart on routine_in_address()
 
   if routine_in_address() != @routine { stage(routine_in_address()) }
+}
+
+// Even if the routine stays the same, the next key mustn't overwrite the step that they arrive at.
+task end_a_run_at_back_or_forward {
+  loop {
+    await Window.wait_for(["popstate"])
+    end_the_run()
+  }
 }
 
 // The routine follows the address, but the address follows the switch. So flipping it is no step

@@ -20,6 +20,7 @@ pub view Sliders() {
 
 view Slider(flyer: Flyer, dial: Dial) {
   live reading = dial.reading(show.routine, flyer)
+  live name = "{flyer.title} {dial.verb}"
   var forecast: List<Catchers> = []
 
   // A forecast plays out dozens of performances, so it waits for a slider to come to rest.
@@ -35,12 +36,16 @@ view Slider(flyer: Flyer, dial: Dial) {
     <span class="number">{setting(dial, @reading)}</span>
     <input
       type="range"
-      aria-label="{flyer.title} {dial.verb}"
+      aria-label={@name}
       aria-valuetext={setting(dial, @reading)}
       min={dial.low}
       max={dial.high}
       value={@reading}
-      on.input={show.rehearse(dial.turned(show.routine, flyer, value), gesture: "sliding")}
+      on.input={show.slide(dial.turned(show.routine, flyer, value), @name)}
+      on.blur={show.end_the_run()}
+      on.pointerdown={if event.button == 0 { _ = show.take_hold(event.id) }}
+      on.pointerup={show.let_go(event.id)}
+      on.lostpointercapture={show.let_go(event.id)}
     />
     <span class="marks" aria-hidden="true">
       for notch, catchers in @forecast key notch { <i class={catchers.name}></i> }
