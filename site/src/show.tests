@@ -1,3 +1,4 @@
+import random
 import test_tabs { BrowserTab, css, open_tab, wait }
 import ./reading { settings }
 
@@ -64,7 +65,19 @@ type Act =
   | back
   | forward
 
-type Acts = List<Act> where 4 <= it.size <= 10
+fn draw_act(edit chance: random.Rng) -> Act {
+  (slider, either) = (Slider.all[chance.below(2)], chance.below(2) == 0)
+  match chance.below(12) {
+    0..=3 => :key(slider, is_right: either)
+    4..=5 => :drag(slider, is_by_finger: either)
+    6 => :press_elsewhere
+    7 => :leave_the_slider
+    8 => :pause
+    9 => :reset
+    10 => :back
+    else => :forward
+  }
+}
 
 // The browser's history as README.md describes it, and the slider whose run of keys is going on.
 type History { routines: List<Text> = ["95-98-86-100"], at: Int = 0, run: Slider? = none }
@@ -137,8 +150,10 @@ fn expect_steps_of(acts: [Act]) {
   expect_history(tab, history.routines)
 }
 
-test "each drag, button or run of keys is one step, whatever comes between them" (acts: Acts) {
+test "each drag, button or run of keys is one step, whatever comes between them" {
   set_time_limit(120s)
+  var chance = random.new(each(0..8)), acts = List<Act>()
+  for _ in 0..16 { acts.push(draw_act(edit chance)) }
   expect_steps_of(acts)
 }
 
