@@ -1,5 +1,5 @@
 import random
-import test_tabs { BrowserTab, css, open_tab, wait }
+import test_tabs { BrowserTab, css, open_blank_tab, open_tab, wait }
 import ./reading { settings }
 
 with test_tabs
@@ -170,4 +170,55 @@ test "only a change of focus or of routine splits a run of keys" {
   )
   key = Act.key(:his, is_right: true)
   expect_steps_of([key] + between + [key, key])
+}
+
+fn open_on_a_phone(address: Str) -> BrowserTab {
+  tab = open_blank_tab()
+  tab.add_touch_screen()
+  tab.resize(390, 800)
+  tab.visit(address)
+  tab
+}
+
+// Swipes 150 px down from near a control's left end, and expects the page to scroll.
+fn scroll_from(tab: BrowserTab, control: Str, aside: F64 = 0.0) {
+  tab.scroll_by(css("#outcome"), 0.0, 2000.0)
+  top = tab.bounding_box(css("main")).y
+  tab.finger_down(control, 20.0, 12.0)
+  tab.finger_move(control, 20.0 + aside, 162.0)
+  tab.finger_up()
+  expect tab.bounding_box(css("main")).y > top + 50.0
+}
+
+test "a scroll that starts on a slider leaves the encore won, and the clock where it was" {
+  set_time_limit(120s)
+  tab = open_on_a_phone("/")
+  for _ in 0..6 { tab.tap("Next") }
+  tab.tap("Show me")
+  tab.type("Time", "100")
+  for slider in ["Teo lets go at", "Time"] {
+    scroll_from(tab, slider)
+    expect settings(tab) == "95-103-94-106" and tab.address() == "/?routine=95-103-94-106"
+    expect tab.is_visible("“Same time tomorrow?” she says.")
+    expect tab.texts(css("#clock")) == ["2.00 s"] and tab.value("Time") == "100"
+  }
+
+  expect_history(tab, ["95-98-86-100", "95-103-94-106"])
+}
+
+test "a sideways drag or a tap sets a slider, and each is one step" {
+  tab = open_on_a_phone("/?routine=95-103-94-106")
+  width = tab.bounding_box("Teo lets go at").width
+  tab.finger_down("Teo lets go at", 8.0 + (width - 16.0) * 31.0 / 50.0, 12.0)
+  expect tab.texts(css("#outcome dd")) == ["brush", "catches", "catches"]
+  tab.finger_move("Teo lets go at", width, 12.0)
+  expect settings(tab) == "95-103-94-125" and tab.has_text(css("#outcome .teo"), "misses")
+  tab.finger_up()
+  tab.finger_down("Teo starts from", 2.0, 12.0)
+  tab.finger_up()
+  expect_history(tab, ["95-103-94-106", "95-103-94-125", "95-103-75-125"])
+
+  tab.finger_down("Time", 2.0, 12.0)
+  tab.finger_up()
+  expect tab.texts(css("#clock")) == ["0.00 s"]
 }
