@@ -68,6 +68,10 @@ The brief leaves these open, so they're the owner's later rules and the page's o
   A run ends when the focus leaves that slider, when something else changes the routine, or at Back
   or Forward. A pause doesn't end it.
 - A drag reaches the address when it's let go, and is no step if it ends where it began.
+- A tap or a sideways drag sets a slider, and the outcome follows the finger. A touch that turns out
+  to be a scroll leaves the routine, the clock, the address, Back and Forward as they were, and play
+  goes on. That holds for the time slider too. Until the browser can tell, the page shows the setting
+  under the finger.
 
 ### A miss
 

@@ -106,10 +106,14 @@ pub fn let_go(pointer: Int) {
   record_step()
 }
 
-// The browser cancels a touch that turns out to be a scroll, and scrolling shouldn't move time.
+// The browser cancels a touch that turns out to be a scroll, and scrolling shouldn't change
+// anything. The address still has the routine that the touch found.
 pub fn put_back(pointer: Int) {
   if @grip is some(held) and held.pointer == pointer {
-    seek(held.time_before)
+    @routine = routine_in_address()
+
+    // If it's still playing, the touch never moved it.
+    seek(if @is_playing { @time } else { held.time_before })
     if held.was_playing { play() }
     @grip = none
   }

@@ -2,7 +2,7 @@
 
 label { grid-template-columns: 1fr auto; gap: 0; font-weight: 400 }
 b { color: var(--costume) }
-input, .marks { grid-column: 1 / -1 }
+.dial, .marks { grid-column: 1 / -1 }
 p { grid-column: 1 / -1; margin: 0; font-size: 0.78rem; line-height: 1.3 }
 
 /* Each mark is under the middle of the thumb, when that's at the mark's setting. */

@@ -1,4 +1,5 @@
 import ./dials { Catchers, Dial }
+import ./range { Range }
 import ./rig { Flyer }
 import ./show
 import ./words { setting }
@@ -34,18 +35,15 @@ view Slider(flyer: Flyer, dial: Dial) {
   <label id="slider-{flyer.name}-{dial.name}" class={flyer.name}>
     <span><b>{flyer.title}</b>" {dial.verb}"</span>
     <span class="number">{setting(dial, @reading)}</span>
-    <input
-      type="range"
+    <Range
+      class="dial"
       aria-label={@name}
       aria-valuetext={setting(dial, @reading)}
       min={dial.low}
       max={dial.high}
-      value={@reading}
-      on.input={show.slide(dial.turned(show.routine, flyer, value), @name)}
+      reading={@reading}
+      on.slide={show.slide(dial.turned(show.routine, flyer, value), @name)}
       on.blur={show.end_the_run()}
-      on.pointerdown={if event.button == 0 { _ = show.take_hold(event.id) }}
-      on.pointerup={show.let_go(event.id)}
-      on.lostpointercapture={show.let_go(event.id)}
     />
     <span class="marks" aria-hidden="true">
       for notch, catchers in @forecast key notch { <i class={catchers.name}></i> }

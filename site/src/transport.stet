@@ -1,4 +1,5 @@
 import icons { Icon }
+import ./range { Range }
 import ./show
 import ./words { seconds }
 
@@ -14,14 +15,14 @@ pub view Transport() {
     <button on.click={show.play_from_the_top()}>
       <Icon name={icons.rotate_ccw}/>"From the top"
     </button>
-    <input
-      type="range"
+    <Range
+      class="time"
       aria-label="Time"
       aria-valuetext={seconds(show.instant)}
       min="0"
       max={show.performance.last_instant()}
-      value={show.instant}
-      on.input={show.seek(F64(value))}
+      reading={show.instant}
+      on.slide={show.seek(F64(value))}
     />
     <span id="clock" class="number">{seconds(show.instant)}</span>
     <Switch

@@ -82,3 +82,11 @@ test "Ghosts is beside Close up, at any width" {
     expect ghosts.y == close_up.y and 0.0 < ghosts.x - close_up.x < 130.0
   }
 }
+
+test "the time slider takes the room that its row has left" {
+  tab = open_worked_example()
+  for width in [390, 1280] {
+    tab.resize(width, 800)
+    expect tab.bounding_box("Time").width > 250.0
+  }
+}
