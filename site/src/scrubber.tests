@@ -241,3 +241,41 @@ test "drawn back, a drag on a track goes to the tile under the pointer, and outl
   tab.point_at(mosaic("audience"), 1340.0, -1020.0)
   expect tab.value("Time") == "0"
 }
+
+// These take pixels of a window that's 1280 by 800.
+fn drag_from(tab: BrowserTab, instant: Int, from: (F64, F64), to: (F64, F64)) {
+  tab.type("Time", "{instant}")
+  tab.point_at(css("html"), from.0, from.1)
+  tab.pointer_down()
+  tab.point_at(css("html"), to.0, to.1)
+  tab.pointer_up()
+}
+
+fn is_under_the_pointer(tab: BrowserTab, flyer: Flyer, instant: Int) -> Bool {
+  shown = tab.value("Time").to_int() else panic("there's no time")
+  (shown - instant).abs() <= 1 and tab.count(css("#audience .flyer.{flyer.name}:hover")) == 1
+}
+
+test "a click on Teo's arc takes Teo, unless Galla herself hangs over it" {
+  tab = open_tab("/?routine=93-110-91-99")
+  for (now, flyer, instant) in [(0, Flyer.teo, 166), (150, :teo, 166), (70, :galla, 70)] {
+    drag_from(tab, now, (594.0, 252.0), (594.0, 252.0))
+    expect is_under_the_pointer(tab, flyer, instant)
+  }
+}
+
+test "a press on Galla's trail takes her, though Teo passes near it sooner" {
+  tab = open_tab("/")
+  for (to, instant) in [((1027.0, 242.0), 179), ((880.0, 138.0), 140)] {
+    drag_from(tab, 0, (1027.0, 242.0), to)
+    expect is_under_the_pointer(tab, :galla, instant)
+  }
+}
+
+test "where two trails run together, a click takes whoever is nearer in time" {
+  tab = open_tab("/")
+  for (now, flyer, instant) in [(0, Flyer.teo, 56), (160, :galla, 200)] {
+    drag_from(tab, now, (1098.0, 237.0), (1098.0, 237.0))
+    expect is_under_the_pointer(tab, flyer, instant)
+  }
+}
