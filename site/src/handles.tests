@@ -66,3 +66,38 @@ test "a ghost can be taken by any part of it, and an arc is still taken beside a
   expect handle_at(performance, ghosts, 0.0, flyer_at(performance, flyer, 105.0))
     == Handle { flyer }
 }
+
+type Centimeters = Int where -60 <= it <= 60
+
+// No part of a figure is this far from its middle.
+const figure_radius = 170.0
+
+test "a press beside the figures takes whoever is nearest, and the clock only settles a tie" (
+  routine: Routine,
+  now: Percent,
+  x: Centimeters,
+  y: Centimeters,
+) {
+  performance = Performance(routine)
+  time = time_at(performance, 0, now)
+  arcs = pair(flyer => arc(performance, flyer))
+  for i in 0..performance.last_instant() by 9 {
+    point = arcs.of(Flyer.all[i % 2])[i].from + Point(F64(x), F64(y))
+    taken = handle_at(performance, none, time, point).flyer
+    to_arc = pair(flyer => distance_to_trail(arcs.of(flyer), point))
+    limit = min(to_arc.galla, to_arc.teo) + 10.0
+    to_middles = Flyer.all.map(flyer => (flyer_at(performance, flyer, time) - point).length())
+    if to_middles.any(distance => distance - figure_radius <= limit) { continue }
+
+    // How far the clock is from each of a flyer's tiles that are as near as any, to within 10 cm.
+    jumps = pair(flyer => {
+      near = arcs.of(flyer).filter(step => step.distance_to(point) <= limit)
+      near.map(step => (F64(step.instant) + 0.5 - time).abs())
+    })
+
+    expect to_arc.of(taken) <= limit
+    if jumps.of(taken.partner()).max() is some(longest) {
+      expect jumps.of(taken).any(jump => jump <= longest + 1.0)
+    }
+  }
+}
