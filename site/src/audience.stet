@@ -50,7 +50,7 @@ pub view AudienceMosaic() {
         frame={@frame}
         label="The flyers’ two arcs, under the tent"
         on.grab={@held = handle_at(show.performance, show.ghosts, show.time, value)}
-        on.pull={show.seek(nearest_on(@dragged, value, show.time).time)}
+        on.pull={show.seek(nearest_on(@dragged, value, show.time))}
       >
         if show.ghosts is some(ghosts) {
           for flyer in Flyer.all { <Track ghosts={ghosts} flyer={flyer}/> }

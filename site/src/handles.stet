@@ -2,14 +2,17 @@
 // to the one that it began on.
 import ./figure { figure }
 import ./ghosts { Ghosts }
-import ./motion { Step, arc, flyer_at, ghost_at, nearest_on, track }
+import ./motion { Step, arc, flyer_at, ghost_at, track }
 import ./performance { Performance }
 import ./point { Point }
 import ./pose { Pose, ghost_pose_at, mirrored, pose_at }
-import ./rig { Flyer, pair }
+import ./rig { Flyer, Pair, pair }
 
 // How far a figure's dark outline reaches beyond its tiles.
 const outline = 4.5
+
+// Places whose distances from a press differ by no more than this are equally near.
+const tie = 10.0
 
 pub data Handle { flyer: Flyer, is_ghost: Bool = false }
 
@@ -20,7 +23,7 @@ pub fn handle_at(performance: Performance, shown: Ghosts?, time: F64, point: Poi
     distance_to_figure(flyer, pose_at(performance, flyer, time), offset)
   })
 
-  flyer = nearer(whom => min(to_flyer.of(whom), nearest_on(arcs.of(whom), point, time).cost))
+  flyer = nearest_flyer(arcs, to_flyer, time, point)
   ghosts = shown else return Handle { flyer }
 
   // A ghost sets off from right behind its flyer, who is drawn over it.
@@ -41,6 +44,37 @@ pub fn handle_at(performance: Performance, shown: Ghosts?, time: F64, point: Poi
 pub fn Handle.trail(self, performance: Performance, shown: Ghosts?) -> List<Step> {
   if @is_ghost and shown is some(ghosts) { return track(performance, ghosts, @flyer) }
   arc(performance, @flyer)
+}
+
+// A place that a press might mean, and how far the clock would have to jump to get there.
+data Candidate { flyer: Flyer, distance: F64, jump: F64 }
+
+// The clock only chooses among the places that are nearest.
+fn nearest_flyer(arcs: Pair<List<Step>>, to_figure: Pair<F64>, time: F64, point: Point) -> Flyer {
+  var candidates = List<Candidate>()
+  for flyer in Flyer.all {
+    candidates.push(Candidate { flyer, distance: to_figure.of(flyer), jump: 0.0 })
+    for step in nearest_of_each_pass(arcs.of(flyer), point) {
+      jump = (step.time_nearest(point) - time).abs()
+      candidates.push(Candidate { flyer, distance: step.distance_to(point), jump })
+    }
+  }
+
+  candidates.sort_by(place => place.distance)
+  tied = candidates.filter(place => place.distance <= candidates[0].distance + tie)
+  tied.min_by(place => place.jump)?.flyer else panic("nothing is nearest")
+}
+
+// A trail can pass a point more than once, and each time has a tile that comes nearest.
+fn nearest_of_each_pass(steps: [Step], point: Point) -> List<Step> {
+  distances = steps.map(step => step.distance_to(point))
+  var nearest = List<Step>()
+  for i, step in steps {
+    neighbors = distances[max(i - 1, 0)..min(i + 2, steps.size)]
+    if neighbors.min() == distances[i] { nearest.push(step) }
+  }
+
+  nearest
 }
 
 fn nearer(distance: fn(Flyer) -> F64) -> Flyer {

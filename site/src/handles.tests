@@ -1,4 +1,5 @@
 import ./ghosts { ghosts_of }
+import ./motion { nearest_on }
 import ./rig { Routine, usual_routine }
 
 type Percent = Int where 0 <= it <= 100
@@ -37,7 +38,7 @@ test "a press on a track takes it, wherever the clock is, unless someone is in t
 
   handle = handle_at(performance, ghosts, time, point)
   expect handle == Handle { flyer, is_ghost: true }
-  expect nearest_on(handle.trail(performance, ghosts), point, time).time.is_near(meant, 1e-6)
+  expect nearest_on(handle.trail(performance, ghosts), point, time).is_near(meant, 1e-6)
 }
 
 test "a drag along a track never goes back before the second release" (
@@ -49,7 +50,7 @@ test "a drag along a track never goes back before the second release" (
   ghosts = ghosts_of(performance) else return
   steps = Handle { flyer, is_ghost: true }.trail(performance, ghosts)
   behind = steps[0].from.toward(steps[0].to, -20.0)
-  expect nearest_on(steps, behind, time_at(performance, 0, now)).time
+  expect nearest_on(steps, behind, time_at(performance, 0, now))
     == F64(performance.second_release())
 }
 

@@ -113,10 +113,8 @@ fn trail(
 // as this many centimeters.
 const cost_of_an_instant = 0.5
 
-pub data Nearest { time: F64, cost: F64 }
-
 // The time that someone means, when they point near a trail.
-pub fn nearest_on(steps: [Step], point: Point, now: F64) -> Nearest {
+pub fn nearest_on(steps: [Step], point: Point, now: F64) -> F64 {
   var at = 0, least = F64.infinity()
   for i, step in steps {
     cost = step.distance_to(point) + (step.time_nearest(point) - now).abs() * cost_of_an_instant
@@ -132,10 +130,10 @@ pub fn nearest_on(steps: [Step], point: Point, now: F64) -> Nearest {
     }
   }
 
-  Nearest { time: steps[at].time_nearest(point), cost: least }
+  steps[at].time_nearest(point)
 }
 
-fn Step.time_nearest(self, point: Point) -> F64 { F64(@instant) + @share_nearest(point) }
+pub fn Step.time_nearest(self, point: Point) -> F64 { F64(@instant) + @share_nearest(point) }
 
 pub fn Step.distance_to(self, point: Point) -> F64 {
   (point - @from.toward(@to, @share_nearest(point))).length()

@@ -18,7 +18,7 @@ fn place_on(steps: [Step], time: F64) -> Point {
 test "a drag past the start of any trail reaches the start" (routine: Routine, past: Percent) {
   for steps in trails(routine) {
     pointer = steps[0].from + Point.polar(F64(past), (steps[0].from - steps[0].to).angle())
-    for now in [0.0, 1.0, 10.0, 110.0] { expect nearest_on(steps, pointer, now).time == 0.0 }
+    for now in [0.0, 1.0, 10.0, 110.0] { expect nearest_on(steps, pointer, now) == 0.0 }
   }
 }
 
@@ -27,7 +27,7 @@ fn stops_short(routine: Routine, from: Percent, to: Percent, aside: Point) -> Bo
   trails(routine).any(steps => {
     end = F64(steps.size)
     pointer = place_on(steps, end * F64(to) / 100.0) + aside
-    time = nearest_on(steps, pointer, end * F64(from) / 100.0).time
+    time = nearest_on(steps, pointer, end * F64(from) / 100.0)
     distance = (place_on(steps, time) - pointer).length()
     nearby = [max(time - 0.01, 0.0), min(time + 0.01, end)]
     nearby.any(other => (place_on(steps, other) - pointer).length() + 1e-9 < distance)
@@ -57,6 +57,6 @@ test "where a trail doubles back, a drag keeps to the stretch that it's on" {
     metal: :pewter,
   })
 
-  expect nearest_on(steps, Point(25.0, 1.0), 0.0).time == 0.5
-  expect nearest_on(steps, Point(25.0, 0.0), 4.0).time == 3.5
+  expect nearest_on(steps, Point(25.0, 1.0), 0.0) == 0.5
+  expect nearest_on(steps, Point(25.0, 0.0), 4.0) == 3.5
 }

@@ -39,7 +39,7 @@ pub view TravelingMosaic() {
       <Scrubber
         frame={@frame}
         label="The path of {@viewer.partner().title}, as {@viewer.title} sees it"
-        on.pull={show.seek(nearest_on(@steps, value, show.time).time)}
+        on.pull={show.seek(nearest_on(@steps, value, show.time))}
       >
         <PartnersGhost viewer={@viewer}/>
         <TautString viewer={@viewer}/>
