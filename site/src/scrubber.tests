@@ -279,3 +279,11 @@ test "where two trails run together, a click takes whoever is nearer in time" {
     expect is_under_the_pointer(tab, flyer, instant)
   }
 }
+
+test "where Teo's hand is in front of Galla, a press takes him, and one on her head takes her" {
+  tab = open_tab("/?routine=93-98-91-104")
+  drag_from(tab, 118, (804.0, 135.0), (735.0, 137.0))
+  expect is_under_the_pointer(tab, :teo, 138)
+  drag_from(tab, 118, (818.0, 128.0), (870.0, 140.0))
+  expect is_under_the_pointer(tab, :galla, 138)
+}
