@@ -1,6 +1,8 @@
 import ./ghosts { ghosts_of }
-import ./motion { nearest_on }
+import ./motion { moment_they_pass, nearest_on }
 import ./rig { Routine, usual_routine }
+import ./story { captions }
+import ./tiles { set_in_mortar }
 
 type Percent = Int where 0 <= it <= 100
 
@@ -99,6 +101,84 @@ test "a press beside the figures takes whoever is nearest, and the clock only se
     expect to_arc.of(taken) <= limit
     if jumps.of(taken.partner()).max() is some(longest) {
       expect jumps.of(taken).any(jump => jump <= longest + 1.0)
+    }
+  }
+}
+
+// The corners of a flyer's tiles, read back from the paths that the page draws.
+fn drawn_tiles(performance: Performance, flyer: Flyer, time: F64) -> List<List<Point>> {
+  middle = flyer_at(performance, flyer, time)
+  patches = figure(flyer, pose_at(performance, flyer, time)).flat_map(layer => set_in_mortar(layer))
+  path = patches.map(patch => patch.outline).join("")
+  numbers = path.replace("M", "").replace("z", "").replace(",", " ").words().list()
+  corners = numbers
+    .filter_map(word => word.to_float())
+    .chunks(2)
+    .map(xy => { middle + Point(xy[0] * F64(flyer.facing), xy[1]) })
+
+  List.filled_by(corners.size / 4, i => corners[4 * i..4 * i + 4].list())
+}
+
+// How far a point is beyond the tiles' outline, which is 4.5 cm thick.
+fn gap_to(tiles: [List<Point>], point: Point) -> F64 {
+  var gap = F64.infinity()
+  for corners in tiles {
+    var crossings = 0
+    for i, from in corners {
+      to = corners[(i + 1) % 4]
+      gap = min(gap, Step { instant: 0, from, to, metal: :pale }.distance_to(point) - 4.5)
+      if (from.y > point.y) != (to.y > point.y)
+          and from.toward(to, (point.y - from.y) / (to.y - from.y)).x > point.x {
+        crossings += 1
+      }
+    }
+
+    if crossings % 2 == 1 { return -4.5 }
+  }
+
+  gap
+}
+
+// Paths are written to a millimeter, so a point that's as near as that to an edge may go either
+// way.
+fn expect_presses_to_take_what_is_seen(performance: Performance, time: F64, aside: Point) {
+  tiles = pair(flyer => drawn_tiles(performance, flyer, time))
+  for i in 0..tiles.galla.size by 2 {
+    point = tiles.of(Flyer.all[i / 2 % 2])[i][0] + aside
+    gaps = pair(flyer => gap_to(tiles.of(flyer), point))
+    if gaps.teo.abs() < 0.1 or gaps.galla.abs() < 0.1 { continue }
+
+    if gaps.teo < 0.0 or gaps.galla < 0.0 {
+      seen = Handle { flyer: if gaps.teo < 0.0 { :teo } else { :galla } }
+      for shown in [none, ghosts_of(performance)] {
+        expect handle_at(performance, shown, time, point) == seen
+      }
+    } else {
+      near = pair(flyer => min(gaps.of(flyer), distance_to_trail(arc(performance, flyer), point)))
+      taken = handle_at(performance, none, time, point).flyer
+      expect near.of(taken) <= near.of(taken.partner()) + 10.1
+    }
+  }
+}
+
+test "a press on a figure takes whoever is drawn in front, and one beside it whoever is nearest" (
+  routine: Routine,
+  now: Percent,
+  x: Centimeters,
+  y: Centimeters,
+) {
+  performance = Performance(routine)
+  for time in [time_at(performance, 0, now), moment_they_pass(performance) + F64(now) / 12.0] {
+    expect_presses_to_take_what_is_seen(performance, time, Point(F64(x), F64(y)) * 0.4)
+  }
+}
+
+test "that holds as they pass through each other in each caption's answer" {
+  performance = Performance(each(captions.filter_map(caption => caption.challenge?.answer)))
+  for later in 0..12 {
+    time = moment_they_pass(performance) + F64(later)
+    for x in [-6.0, 0.0, 6.0] {
+      expect_presses_to_take_what_is_seen(performance, time, Point(x, 3.0))
     }
   }
 }

@@ -287,3 +287,27 @@ test "where Teo's hand is in front of Galla, a press takes him, and one on her h
   drag_from(tab, 118, (818.0, 128.0), (870.0, 140.0))
   expect is_under_the_pointer(tab, :galla, 138)
 }
+
+// The browser says who is under the pointer. Only that flyer's arc leads back to their perch.
+test "a press takes whoever the browser has painted there, close up or with ghosts too" {
+  set_time_limit(120s)
+  tab = open_tab("/?routine=93-98-91-104")
+  if each<Str?>(none, "Close up", "Ghosts") is some(switch) { tab.click(switch) }
+  tab.type("Time", "118")
+  (galla, teo) = (shift(tab, "#audience .flyer.galla"), shift(tab, "#audience .flyer.teo"))
+  var taken = Set<Flyer>()
+  for i in 0..12 {
+    at = (teo + Point(20.0, -55.0)).toward(galla, F64(i) / 12.0 - 0.4)
+    tab.type("Time", "118")
+    tab.point_at(mosaic("audience"), at.x, at.y)
+    seen =
+      Flyer.all.first_where(flyer => tab.count(css(".flyer.{flyer.name}:hover")) == 1) else continue
+    tab.pointer_down()
+    tab.point_at(mosaic("audience"), F64(seen.facing) * -1340.0, -1020.0)
+    tab.pointer_up()
+    expect tab.value("Time") == "0"
+    taken.add(seen)
+  }
+
+  expect taken.size == 2
+}
