@@ -55,10 +55,11 @@ The brief leaves these open, so they're the owner's later rules and the page's o
   arrow points to a partner who is over 40 cm beyond its edge.
 - Its title, inscription and button are outside the picture, and the arrow steps aside for the gold
   line, except close up. So no words cover a gold tile.
-- In the audience's mosaic, a press beside the figures takes the flyer whose figure or trail is
-  nearest, whatever the clock reads. Only where both are equally near, to within 10 cm, does the one
-  that's nearer in time win. A figure is at the clock's own time, and a trail is measured to its
-  middle.
+- In the audience's mosaic, a press on a figure takes the one who is seen there, close up too, and
+  with ghosts or without. Teo is drawn in front, and a figure's dark outline is part of it.
+- A press beside the figures takes the flyer whose figure or trail is nearest, whatever the clock
+  reads. Only where both are equally near, to within 10 cm, does the one that's nearer in time win. A
+  figure is at the clock's own time, and a trail is measured to the line down its middle.
 - A drag goes to the place on a trail that's nearest the pointer, right back to 0.00 s. Where a trail
   passes one spot twice, it keeps to the stretch that's nearer in time.
 - A steep drag by finger on a mosaic scrolls the page, and leaves the clock as it was.

@@ -7,6 +7,7 @@ import ./performance { Performance }
 import ./point { Point }
 import ./pose { Pose, ghost_pose_at, mirrored, pose_at }
 import ./rig { Flyer, Pair, pair }
+import ./tiles { hand_cut }
 
 // How far a figure's dark outline reaches beyond its tiles.
 const outline = 4.5
@@ -17,16 +18,21 @@ const tie = 10.0
 pub data Handle { flyer: Flyer, is_ghost: Bool = false }
 
 pub fn handle_at(performance: Performance, shown: Ghosts?, time: F64, point: Point) -> Handle {
-  arcs = pair(flyer => arc(performance, flyer))
-  to_flyer = pair(flyer => {
-    offset = point - flyer_at(performance, flyer, time)
-    distance_to_figure(flyer, pose_at(performance, flyer, time), offset)
-  })
+  poses = pair(flyer => pose_at(performance, flyer, time))
+  offsets = pair(flyer => point - flyer_at(performance, flyer, time))
+  to_figure = pair(flyer => distance_to_outline(flyer, poses.of(flyer), offsets.of(flyer)))
 
-  flyer = nearest_flyer(arcs, to_flyer, time, point)
+  // They're drawn in this order, so the last is in front.
+  if Flyer.all.last_where(flyer => to_figure.of(flyer) <= 0.0) is some(seen) {
+    return Handle { flyer: seen }
+  }
+
+  arcs = pair(flyer => arc(performance, flyer))
+  flyer = nearest_flyer(arcs, to_figure, time, point)
   ghosts = shown else return Handle { flyer }
 
   // A ghost sets off from right behind its flyer, who is drawn over it.
+  to_flyer = pair(whom => rough_distance_to_figure(whom, poses.of(whom), offsets.of(whom)))
   to_a_flyer = min(to_flyer.galla, to_flyer.teo)
   if to_a_flyer <= outline { return Handle { flyer } }
 
@@ -92,16 +98,23 @@ fn distance_to_ghost_or_track(
   if time < F64(ghosts.start) { return to_track }
 
   offset = point - ghost_at(performance, ghosts, flyer, time)
-  min(to_track, distance_to_figure(flyer, ghost_pose_at(performance, flyer, time), offset))
+  min(to_track, rough_distance_to_figure(flyer, ghost_pose_at(performance, flyer, time), offset))
 }
 
 fn distance_to_trail(steps: [Step], point: Point) -> F64 {
   steps.map(step => step.distance_to(point)).min() else panic("a trail has no tiles")
 }
 
-// The offset is from the figure's middle.
-fn distance_to_figure(flyer: Flyer, pose: Pose, offset: Point) -> F64 {
+// The offset is from the figure's middle. The result is over 0 just where the figure isn't drawn.
+fn distance_to_outline(flyer: Flyer, pose: Pose, offset: Point) -> F64 {
   in_pose = mirrored(flyer, offset)
-  distances = figure(flyer, pose).flat_map(layer => layer.map(tile => tile.distance_to(in_pose)))
-  distances.min() else panic("a figure has no tiles")
+  cuts = figure(flyer, pose).flat_map(layer => hand_cut(layer))
+  (cuts.map(cut => cut.distance_to(in_pose)).min() else panic("a figure has no tiles")) - outline
+}
+
+// This allows a figure a little room all round, for choosing between a flyer and a ghost.
+fn rough_distance_to_figure(flyer: Flyer, pose: Pose, offset: Point) -> F64 {
+  in_pose = mirrored(flyer, offset)
+  tiles = figure(flyer, pose).flat_map(layer => layer)
+  tiles.map(tile => tile.rough_distance_to(in_pose)).min() else panic("a figure has no tiles")
 }

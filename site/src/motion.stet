@@ -133,16 +133,8 @@ pub fn nearest_on(steps: [Step], point: Point, now: F64) -> F64 {
   steps[at].time_nearest(point)
 }
 
-pub fn Step.time_nearest(self, point: Point) -> F64 { F64(@instant) + @share_nearest(point) }
-
-pub fn Step.distance_to(self, point: Point) -> F64 {
-  (point - @from.toward(@to, @share_nearest(point))).length()
+pub fn Step.time_nearest(self, point: Point) -> F64 {
+  F64(@instant) + point.share_along(@from, @to)
 }
 
-// How far along the tile its nearest place to a point is, from 0 to 1.
-fn Step.share_nearest(self, point: Point) -> F64 {
-  if @to == @from { return 0.0 }
-
-  along = @to - @from
-  ((point - @from).dot(along) / along.dot(along)).clamp(0.0, 1.0)
-}
+pub fn Step.distance_to(self, point: Point) -> F64 { point.distance_to_line(@from, @to) }

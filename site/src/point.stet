@@ -21,6 +21,18 @@ pub fn Point.turned(self, angle: F64) -> Point { Point.polar(@length(), @angle()
 pub fn Point.dot(self, other: Point) -> F64 { @x * other.x + @y * other.y }
 pub fn Point.toward(self, other: Point, share: F64) -> Point { self + (other - self) * share }
 
+// How far along a line its nearest place to this point is, from 0 to 1.
+pub fn Point.share_along(self, from: Point, to: Point) -> F64 {
+  if to == from { return 0.0 }
+
+  along = to - from
+  ((self - from).dot(along) / along.dot(along)).clamp(0.0, 1.0)
+}
+
+pub fn Point.distance_to_line(self, from: Point, to: Point) -> F64 {
+  (self - from.toward(to, @share_along(from, to))).length()
+}
+
 // As it's written in an SVG path.
 pub fn Point.rounded(self) -> Text { "{@x.round_to(1)},{@y.round_to(1)}" }
 

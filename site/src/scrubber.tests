@@ -4,7 +4,7 @@ import ./motion { flyer_at }
 import ./performance { Performance }
 import ./pose { mirrored, pose_at }
 import ./reading { open_with_ghosts, open_worked_example, is_near, shift, tile_start }
-import ./rig { Flyer, usual_routine }
+import ./rig { Flyer, routine_of, usual_routine }
 
 with test_tabs
 
@@ -288,24 +288,26 @@ test "where Teo's hand is in front of Galla, a press takes him, and one on her h
   expect is_under_the_pointer(tab, :galla, 138)
 }
 
-// The browser says who is under the pointer. Only that flyer's arc leads back to their perch.
+// The browser says who is under the pointer. That flyer then has to follow it along their arc.
 test "a press takes whoever the browser has painted there, close up or with ghosts too" {
   set_time_limit(120s)
   tab = open_tab("/?routine=93-98-91-104")
   if each<Str?>(none, "Close up", "Ghosts") is some(switch) { tab.click(switch) }
   tab.type("Time", "118")
-  (galla, teo) = (shift(tab, "#audience .flyer.galla"), shift(tab, "#audience .flyer.teo"))
+  his_hand = shift(tab, "#audience .flyer.teo") + Point(20.0, -55.0)
+  performance = Performance(routine_of((93, 98), (91, 104)))
   var taken = Set<Flyer>()
   for i in 0..12 {
-    at = (teo + Point(20.0, -55.0)).toward(galla, F64(i) / 12.0 - 0.4)
+    at = his_hand + Point(6.0 * F64(i - 6), 0.0)
     tab.type("Time", "118")
     tab.point_at(mosaic("audience"), at.x, at.y)
     seen =
       Flyer.all.first_where(flyer => tab.count(css(".flyer.{flyer.name}:hover")) == 1) else continue
     tab.pointer_down()
-    tab.point_at(mosaic("audience"), F64(seen.facing) * -1340.0, -1020.0)
+    to = flyer_at(performance, seen, 138.5)
+    tab.point_at(mosaic("audience"), to.x, to.y)
     tab.pointer_up()
-    expect tab.value("Time") == "0"
+    expect tab.value("Time") == "138"
     taken.add(seen)
   }
 

@@ -28,7 +28,7 @@ pub table Stone | hue: Int | saturation: Int | lightness: Int {
 pub data Tile { from: Point, to: Point, width: F64, stone: Stone }
 
 // This is measured from the circle through the tile's corners, so it's negative on the tile.
-pub fn Tile.distance_to(self, point: Point) -> F64 {
+pub fn Tile.rough_distance_to(self, point: Point) -> F64 {
   (point - @from.toward(@to, 0.5)).length() - (@to - @from).length().hypot(@width) / 2.0
 }
 
@@ -72,30 +72,51 @@ fn laid_along(
   })
 }
 
+// A tile as it's drawn, with a shade of its own and each corner a little out of true.
+pub type Cut { stone: Stone, lightness: Int, corners: [Point; 4] }
+
+pub fn hand_cut(tiles: [Tile]) -> List<Cut> {
+  var chance = random.new(30)
+  var cuts = List<Cut>()
+  for tile in tiles {
+    lightness = tile.stone.lightness + (chance.below(3) - 1) * (2 + tile.stone.lightness / 20)
+    across = Point.polar(tile.width / 2.0, (tile.to - tile.from).angle() + 90.0)
+    var corners = [tile.from + across, tile.to + across, tile.to - across, tile.from - across]
+    for edit corner in corners {
+      corner += Point(chance.float() - 0.5, chance.float() - 0.5) * (tile.width * 0.14)
+    }
+
+    cuts.push(Cut { stone: tile.stone, lightness, corners })
+  }
+
+  cuts
+}
+
+// It's 0 on the tile, where the point is on the same side of every edge.
+pub fn Cut.distance_to(self, point: Point) -> F64 {
+  var distance = F64.infinity(), edges_to_the_left = 0
+  for i, from in @corners {
+    to = @corners[(i + 1) % 4]
+    distance = min(distance, point.distance_to_line(from, to))
+    if (to - from).turned(90.0).dot(point - from) > 0.0 { edges_to_the_left += 1 }
+  }
+
+  if edges_to_the_left is 0 | 4 { 0.0 } else { distance }
+}
+
 // All the tiles of one color as one SVG path, since thousands of elements would be slow to draw.
 pub data Patch { stone: Stone, lightness: Int, outline: Text }
 
 pub fn set_in_mortar(tiles: [Tile]) -> List<Patch> {
-  var chance = random.new(30)
   var outlines = Map<(Stone, Int), Text>()
-  for tile in tiles {
-    lightness = tile.stone.lightness + (chance.below(3) - 1) * (2 + tile.stone.lightness / 20)
-    outlines.get_or_insert((tile.stone, lightness), "").add(hand_cut(tile, edit chance))
+  for cut in hand_cut(tiles) {
+    edit outline = outlines.get_or_insert((cut.stone, cut.lightness), "")
+    outline.add("M")
+    for corner in cut.corners { outline.add("{corner.rounded()} ") }
+    outline.add("z")
   }
 
   outlines.map((color, outline) => Patch { stone: color.0, lightness: color.1, outline })
-}
-
-// A tile's outline, with each corner a little out of true.
-fn hand_cut(tile: Tile, edit chance: random.Rng) -> Text {
-  across = Point.polar(tile.width / 2.0, (tile.to - tile.from).angle() + 90.0)
-  var outline = "M"
-  for corner in [tile.from + across, tile.to + across, tile.to - across, tile.from - across] {
-    cut = corner + Point(chance.float() - 0.5, chance.float() - 0.5) * (tile.width * 0.14)
-    outline.add("{cut.rounded()} ")
-  }
-
-  outline + "z"
 }
 
 expect course(Point(0.0, 0.0), Point(40.0, 0.0), 21.0, _ => :jade).map(tile => tile.to.x)
