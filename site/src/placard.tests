@@ -1,5 +1,5 @@
 import test_tabs { BrowserTab, css, open_tab }
-import ./reading { open_worked_example, number }
+import ./reading { open_on_a_phone, open_worked_example, number }
 
 with test_tabs
 
@@ -116,5 +116,23 @@ test "no other caption touches the switch" {
   for step in ["Show me", "Next", "Back"] {
     tab.press_in(step, "enter")
     expect tab.is_checked("Ghosts")
+  }
+}
+
+test "six taps on one spot reach the last caption, and six on another return to the first" {
+  set_time_limit(120s)
+  (width, height) = each((390, 844), (320, 640))
+  tab = open_on_a_phone(each("/", "/?routine=95-103-94-106"), width: width, height: height)
+  for (button, reached) in [("Next", "7 of 7"), ("Back", "1 of 7")] {
+    spot = tab.bounding_box(button)
+    for _ in 0..6 {
+      tab.finger_down(css("html"), spot.x + spot.width / 2.0, spot.y + spot.height / 2.0)
+      tab.finger_up()
+      for mosaic in tab.bounding_boxes(css(".mosaic")) {
+        if height == 844 { expect 0.0 <= mosaic.y and mosaic.y + mosaic.height <= 844.0 }
+      }
+    }
+
+    expect tab.is_visible(reached)
   }
 }

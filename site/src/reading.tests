@@ -1,5 +1,5 @@
 // Helpers that read the pictures back.
-import test_tabs { BrowserTab, css, open_tab }
+import test_tabs { BrowserTab, css, open_blank_tab, open_tab }
 import ./point { Frame, Point }
 
 // The tests' places, gaps and speeds were worked out for this routine apart from the page, from a
@@ -52,4 +52,12 @@ pub fn open_with_ghosts(routine: Str) -> BrowserTab { open_tab("/?routine={routi
 pub fn settings(tab: BrowserTab) -> Text {
   sliders = ["Galla starts from", "Galla lets go at", "Teo starts from", "Teo lets go at"]
   sliders.map(slider => tab.value(slider)).join("-")
+}
+
+pub fn open_on_a_phone(address: Str, width: Int = 390, height: Int = 800) -> BrowserTab {
+  tab = open_blank_tab()
+  tab.add_touch_screen()
+  tab.resize(width, height)
+  tab.visit(address)
+  tab
 }

@@ -1,6 +1,6 @@
 import random
-import test_tabs { BoundingBox, BrowserTab, css, open_blank_tab, open_tab, wait }
-import ./reading { settings }
+import test_tabs { BoundingBox, BrowserTab, css, open_tab, wait }
+import ./reading { open_on_a_phone, settings }
 
 with test_tabs
 
@@ -170,14 +170,6 @@ test "only a change of focus or of routine splits a run of keys" {
   )
   key = Act.key(:his, is_right: true)
   expect_steps_of([key] + between + [key, key])
-}
-
-fn open_on_a_phone(address: Str) -> BrowserTab {
-  tab = open_blank_tab()
-  tab.add_touch_screen()
-  tab.resize(390, 800)
-  tab.visit(address)
-  tab
 }
 
 // Puts a finger near a control's left end, swipes 150 px down, and expects the page to scroll.
