@@ -136,3 +136,29 @@ test "six taps on one spot reach the last caption, and six on another return to 
     expect tab.is_visible(reached)
   }
 }
+
+// The widths are those of phones, and both sides of each change of layout.
+test "at any width, won or not, no caption moves a control or a mosaic, and each can be read whole" {
+  set_time_limit(120s)
+  width = each(320, 360, 390, 480, 639, 640, 895, 896, 1280)
+  tab = open_tab("/")
+  tab.resize(width, 800)
+  fixed = css("button:not(#outcome *), input, .mosaic")
+  places = tab.bounding_boxes(fixed)
+  for (routine, is_won) in [("95-98-86-100", false), ("95-103-94-106", true)] {
+    tab.visit("/?routine={routine}")
+    for position in 1..=7 {
+      if position > 1 { tab.click("Next") }
+      expect tab.is_visible(css(".praise")) == (is_won and position >= 4)
+      expect tab.bounding_boxes(fixed) == places and tab.texts(css("#placard h2")).size == 1
+      expect not tab.overflows_horizontally(css("html, #placard, #placard :is(h2, p, ul)"))
+
+      (page, buttons) = (tab.bounding_box(css("main")), tab.bounding_box(css("#placard nav")))
+      for words in tab.bounding_boxes(css("#placard :is(h2, p, ul)")) {
+        expect words.y + words.height <= buttons.y
+      }
+
+      if width == 1280 { expect page.y + page.height <= 800.0 }
+    }
+  }
+}
