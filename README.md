@@ -63,6 +63,8 @@ The brief leaves these open, so they're the owner's later rules and the page's o
 - A drag goes to the place on a trail that's nearest the pointer, right back to 0.00 s. Where a trail
   passes one spot twice, it keeps to the stretch that's nearer in time.
 - A steep drag by finger on a mosaic scrolls the page, and leaves the clock as it was.
+- The placard is always as high as its longest caption needs. So at any width from 320 up, "Show me",
+  the back arrow and "Next" each stay in one place through all seven, won or not.
 - The marks under the sliders are brought up to date once the sliders have rested for 80 ms.
 - Slow motion runs at one speed throughout the shared flight, so a steady pace looks steady.
 - In the audience's mosaic, lone flight is gold, but as fine as the swing's trail.

@@ -9,6 +9,9 @@
   background: #171725;
 }
 
+#placard > div { grid-area: 1 / 1 }
+.unseen { visibility: hidden }
+
 h2 { margin: 0; color: var(--gold); font: 1.4rem/1.2 var(--font-heading) }
 p { margin: 0.35rem 0 0; font: 1.02rem/1.3 var(--font-heading) }
 

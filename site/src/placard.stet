@@ -1,7 +1,7 @@
 // Shows one caption at a time.
 import icons { Icon }
 import ./show
-import ./story { Challenge, captions }
+import ./story { Caption, Challenge, captions }
 
 var position = 0
 var had_ghosts_on_arrival = false
@@ -11,14 +11,11 @@ pub view Placard() {
   live is_won = @caption.challenge?.is_won(show.performance) else true
 
   <section id="placard" aria-label="Caption">
-    <div aria-live="polite">
-      <h2>{@caption.title}</h2>
-      <p>{@caption.words}</p>
-      if @caption.challenge is some(challenge) {
-        <Aims challenge={challenge}/>
-        <p class="praise" class.earned={@is_won}>{challenge.praise}</p>
-      }
-    </div>
+    <div aria-live="polite"><Wording shown={@caption} is_won={@is_won}/></div>
+    // Every caption lies unseen behind it, so there's room for the longest, in any font and width.
+    for i, other in captions key i {
+      <div class="unseen" aria-hidden="true"><Wording shown={other} is_won={false}/></div>
+    }
     <nav aria-label="Captions">
       <button class="small" on.click={show_me()}>"Show me"</button>
       <span class="muted">"{@position + 1} of {captions.size}"</span>
@@ -54,6 +51,15 @@ fn show_me() {
   if @caption.needs_ghosts { show.set_ghosts(true) }
   if @caption.challenge is some(challenge) { show.rehearse(challenge.answer) }
   show.play_from_the_top()
+}
+
+view Wording(shown: Caption, is_won: Bool) {
+  <h2>{shown.title}</h2>
+  <p>{shown.words}</p>
+  if shown.challenge is some(challenge) {
+    <Aims challenge={challenge}/>
+    <p class="praise" class.earned={is_won}>{challenge.praise}</p>
+  }
 }
 
 view Aims(challenge: Challenge) {
