@@ -79,6 +79,9 @@ The brief leaves these open, so they're the owner's later rules and the page's o
   to be a scroll leaves the routine, the clock, the address, Back and Forward as they were, and play
   goes on. That holds for the time slider too. Until the browser can tell, the page shows the setting
   under the finger.
+- Browsers limit how often an address may change, so the router paces it. After about 50 keys in 30 s
+  it can lag by half a second. A Back or a reload within that loses the last keys, and two steps that
+  begin within it become one.
 
 ### A miss
 
@@ -231,6 +234,14 @@ only tested:
 - One pointer holds the clock at a time, and a drag takes the flyer that it begins on. It never stops
   short of the pointer, and reaches the start of any trail. A press on a ghost or its track takes
   that, unless a flyer is in the way.
+- A press on a figure takes whoever is in front, going by the paths that are drawn and by what
+  Chromium says is under the pointer. One beside them takes whoever is nearest, to within 10 cm, at
+  any time.
+- Back and Forward follow a plain model of the history, through mixtures of keys, drags by mouse and
+  finger, pauses and buttons. A scroll from any slider or mosaic changes nothing, playing or paused.
+  Touch was only tried as Chromium emulates it.
+- At nine widths from 320 to 1280, no caption moves a control or a mosaic, won or not, and each can be
+  read whole. At 390 by 844, all three mosaics are on the first screen for every caption.
 - Each large mosaic's writing is outside its picture at five widths or more, and moving time shifts
   nothing. Their tilework fills them, and the page fits a screen of 1280 by 800. How quick the
   sliders are was only measured by hand.
@@ -253,9 +264,9 @@ every routine.
 | The rules | space, approach, physics, rig, scene, performance, miss, ghosts, dials, story, address |
 | From a performance to shapes and words | point, motion, framing, arrow, handles, timeline, pose, netting, words |
 | Laying tiles | tiles, backdrops, rings, figure |
-| The one routine and the one clock | show |
+| The one routine, its history and the one clock | show |
 | The mosaics | audience, traveler, border, which share scrubber, trail, troupe, apparitions and tilework |
-| The rest of the page | app, placard, sliders, outcome, transport |
+| The rest of the page | app, placard, sliders, outcome, transport, range |
 
 The page uses Stet's look, icons and router. It leaves out extra/zoomable, since a drag there pans
 the picture and here it has to move time; widgets/tabs, since the captions are read in order;
