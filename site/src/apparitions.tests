@@ -1,5 +1,6 @@
 import test_tabs { BrowserTab, css, wait }
-import ./reading { is_at, line_ends, number, open_with_ghosts, shift, view_box }
+import ./driving { open_with_ghosts }
+import ./reading { is_at_meters_up, last_instant, line_ends, number, shift, view_box }
 
 with test_tabs
 
@@ -20,7 +21,8 @@ test "the ghosts part from their flyers at the second release, and rise equally 
   tab.type("Time", "100")
   expect plumb_length(tab, "galla") == 0.0 and plumb_length(tab, "teo") == 0.0
   tab.type("Time", "125")
-  expect is_at(ghost(tab, "galla"), 0.93, 9.17) and is_at(ghost(tab, "teo"), -0.93, 8.06)
+  expect is_at_meters_up(ghost(tab, "galla"), 0.93, 9.17)
+    and is_at_meters_up(ghost(tab, "teo"), -0.93, 8.06)
   for name in ["galla", "teo"] { expect plumb_length(tab, name).is_near(122.625, 1e-9) }
 }
 
@@ -54,9 +56,9 @@ test "Teo has no ghost while he flies alone, and then it goes through the net" {
   tab.type("Time", "100")
   expect tab.count(css(".apparition, .plumb-line")) == 0
   tab.type("Time", "125")
-  expect is_at(ghost(tab, "teo"), -2.66, 3.76)
+  expect is_at_meters_up(ghost(tab, "teo"), -2.66, 3.76)
   tab.type("Time", "150")
-  expect is_at(ghost(tab, "teo"), -6.95, 1.57) and tab.count(css(".plumb-line.teo")) == 0
+  expect is_at_meters_up(ghost(tab, "teo"), -6.95, 1.57) and tab.count(css(".plumb-line.teo")) == 0
 }
 
 test "a track has a tile for each instant from the second release, and is lit as far as the clock" {
@@ -86,8 +88,8 @@ test "there's nothing of the ghosts with the switch off, or with no shared fligh
     tab.visit("/?routine=95-97-94-125&ghosts=on")
   }
 
-  for instant in ["0", "125", "156", tab.attribute("Time", "max") else panic("time has no end")] {
-    tab.type("Time", instant)
+  for instant in [0, 125, 156, last_instant(tab)] {
+    tab.type("Time", "{instant}")
     expect tab.count(parts) == 0
   }
 }

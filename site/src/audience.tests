@@ -1,7 +1,8 @@
 import test_tabs { BrowserTab, css, open_tab }
+import ./driving { open_with_ghosts, open_worked_example }
 import ./point { Frame }
 import ./reading {
-  open_with_ghosts, open_worked_example, is_near, number, shift, tile_start, view_box,
+  expect_no_overlaps, is_at_cm_down, last_instant, number, shift, tile_start, view_box,
 }
 
 with test_tabs
@@ -9,20 +10,20 @@ with test_tabs
 test "the flyers start on their perches, and cross where the textbook puts them" {
   tab = open_worked_example()
   tab.type("Time", "0")
-  expect is_near(shift(tab, "#audience .flyer.galla"), -1268.3, -930.0)
-  expect is_near(shift(tab, "#audience .flyer.teo"), 1325.4, -910.0)
+  expect is_at_cm_down(shift(tab, "#audience .flyer.galla"), -1268.3, -930.0)
+  expect is_at_cm_down(shift(tab, "#audience .flyer.teo"), 1325.4, -910.0)
 
   tab.type("Time", "110")
   expect tab.texts(css("#clock")) == ["2.20 s"]
-  expect is_near(shift(tab, "#audience .flyer.galla"), 14.6, -606.2)
-  expect is_near(shift(tab, "#audience .flyer.teo"), 65.3, -640.0)
+  expect is_at_cm_down(shift(tab, "#audience .flyer.galla"), 14.6, -606.2)
+  expect is_at_cm_down(shift(tab, "#audience .flyer.teo"), 65.3, -640.0)
 }
 
 test "each arc is laid where its flyer goes, and is lit as far as the clock" {
   tab = open_worked_example()
   tab.type("Time", "110")
-  expect is_near(tile_start(tab, "#audience [data-flyer=galla]", 115), 94.2, -599.3)
-  expect is_near(tile_start(tab, "#audience [data-flyer=teo]", 115), 0.8, -668.6)
+  expect is_at_cm_down(tile_start(tab, "#audience [data-flyer=galla]", 115), 94.2, -599.3)
+  expect is_at_cm_down(tile_start(tab, "#audience [data-flyer=teo]", 115), 0.8, -668.6)
 
   // Galla flies alone from instant 87, and Teo joins her at 99.
   expect tab.count(css("#audience [data-flyer=galla] .thin_gold.lit")) == 12
@@ -59,7 +60,7 @@ test "on the perch, a bar hangs between its pivot and its flyer" {
   tab = open_worked_example()
   tab.type("Time", "0")
   bar = "#audience .trapeze.galla circle"
-  expect is_near(Point(number(tab, bar, "cx"), number(tab, bar, "cy")), -1180.0, -947.4)
+  expect is_at_cm_down(Point(number(tab, bar, "cx"), number(tab, bar, "cy")), -1180.0, -947.4)
 }
 
 test "the net is level until someone lands, and then dips under them" {
@@ -145,8 +146,8 @@ test "the inscription says how far they have fallen below their ghosts" {
 
 test "with no shared flight the inscription says so at any time, and it goes with the switch" {
   tab = open_with_ghosts("95-97-94-125")
-  for instant in ["0", "125", tab.attribute("Time", "max") else panic("time has no end")] {
-    tab.type("Time", instant)
+  for instant in [0, 125, last_instant(tab)] {
+    tab.type("Time", "{instant}")
     expect tab.texts(css("#fall")) == [never_together]
   }
 
@@ -165,8 +166,7 @@ test "at any width, the writing is off the picture, and neither time nor the swi
     before = tab.bounding_boxes(parts)
     for instant in ["0", "198"] {
       tab.type("Time", instant)
-      boxes = tab.bounding_boxes(css("#fall, figcaption, .scrubber"))
-      for i, box in boxes { expect not boxes[..i].any(other => other.overlaps(box)) }
+      expect_no_overlaps(tab, "#fall, figcaption, .scrubber")
       expect not tab.overflows_horizontally(css("#fall")) and tab.bounding_boxes(parts) == before
     }
 
@@ -191,8 +191,8 @@ test "with ghosts a routine has one scale at any time, and without them or close
   expect (first.height / 100.0).to_fixed(decimals) == meters
     and first.point_at(0.5, 1.0) == Point {}
   expect (first.width / first.height).is_near(29.6 / 11.3, 1e-9)
-  for instant in ["0", "156", tab.attribute("Time", "max") else panic("time has no end")] {
-    tab.type("Time", instant)
+  for instant in [0, 156, last_instant(tab)] {
+    tab.type("Time", "{instant}")
     expect shown(tab) == first
   }
 

@@ -1,5 +1,6 @@
 import test_tabs { css }
-import ./reading { number, open_worked_example, shift }
+import ./driving { open_worked_example }
+import ./reading { number, shift }
 
 with test_tabs
 

@@ -1,10 +1,9 @@
 import ./ghosts { ghosts_of }
 import ./motion { moment_they_pass, nearest_on }
 import ./rig { Routine, usual_routine }
+import ./samples { Percent, Within60Cm }
 import ./story { captions }
 import ./tiles { set_in_mortar }
-
-type Percent = Int where 0 <= it <= 100
 
 fn time_at(performance: Performance, from: Int, share: Percent) -> F64 {
   F64(from) + F64((performance.last_instant() - from) * share) / 100.0
@@ -70,16 +69,14 @@ test "a ghost can be taken by any part of it, and an arc is still taken beside a
     == Handle { flyer }
 }
 
-type Centimeters = Int where -60 <= it <= 60
-
 // No part of a figure is this far from its middle.
 const figure_radius = 170.0
 
 test "a press beside the figures takes whoever is nearest, and the clock only settles a tie" (
   routine: Routine,
   now: Percent,
-  x: Centimeters,
-  y: Centimeters,
+  x: Within60Cm,
+  y: Within60Cm,
 ) {
   performance = Performance(routine)
   time = time_at(performance, 0, now)
@@ -164,8 +161,8 @@ fn expect_presses_to_take_what_is_seen(performance: Performance, time: F64, asid
 test "a press on a figure takes whoever is drawn in front, and one beside it whoever is nearest" (
   routine: Routine,
   now: Percent,
-  x: Centimeters,
-  y: Centimeters,
+  x: Within60Cm,
+  y: Within60Cm,
 ) {
   performance = Performance(routine)
   for time in [time_at(performance, 0, now), moment_they_pass(performance) + F64(now) / 12.0] {

@@ -1,7 +1,5 @@
 import ./rig { Routine, routine_of }
-
-type Percent = Int where 0 <= it <= 100
-type Centimeters = Int where -100 <= it <= 100
+import ./samples { Percent, Within100Cm }
 
 // The four trails that can be dragged along.
 fn trails(routine: Routine) -> List<List<Step>> {
@@ -38,8 +36,8 @@ test "a drag never stops short of the pointer, however slow the trail is there" 
   routine: Routine,
   from: Percent,
   to: Percent,
-  x: Centimeters,
-  y: Centimeters,
+  x: Within100Cm,
+  y: Within100Cm,
 ) {
   expect not stops_short(routine, from, to, Point(F64(x), F64(y)))
 }

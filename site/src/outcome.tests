@@ -1,7 +1,8 @@
-import test_tabs { BoundingBox, BrowserTab, css, open_blank_tab, open_tab, wait }
+import test_tabs { BoundingBox, BrowserTab, css, open_tab, wait }
+import ./driving { open_on_a_phone }
 import ./performance { Performance }
 import ./point { Point }
-import ./reading { number, shift }
+import ./reading { clock, expect_no_overlaps, number, shift }
 import ./rig { routine_of }
 import ./timeline { Timeline }
 
@@ -30,8 +31,6 @@ test "a miss is in centimeters below 100, and in meters from there on" {
   )
   expect verdicts(open_tab("/?routine={routine}")) == ["catches", teo]
 }
-
-fn clock(tab: BrowserTab) -> Text { tab.texts(css("#clock")).join("") }
 
 test "only a miss that has a figure can be pressed" {
   (routine, words, pressable) = each(
@@ -107,10 +106,7 @@ test "the words can be reached by Tab, and pressed from the keyboard" {
 
 // The window holds the whole page, or a tap would aim at whatever sliver of a row is showing.
 test "on a touch screen, a tap takes either flyer's words, and they keep to their row" {
-  tab = open_blank_tab()
-  tab.add_touch_screen()
-  tab.resize(320, 1400)
-  tab.visit("/?routine=95-120-95-120")
+  tab = open_on_a_phone("/?routine=95-120-95-120", width: 320, height: 1400)
   for (words, time) in [("misses by 79 cm", "2.60 s"), ("misses by 31 cm", "2.76 s")] {
     tab.tap(words)
     expect clock(tab) == time and tab.bounding_box(words).height == 26.0
@@ -169,8 +165,7 @@ test "both figures and the gap can be read whole, on a laptop and on a phone" {
     expect not tab.overflows_horizontally(css(part))
   }
 
-  boxes = tab.bounding_boxes(css("#outcome :is(dt, dd), .controls > button"))
-  for i, box in boxes { expect not boxes[..i].any(other => other.overlaps(box)) }
+  expect_no_overlaps(tab, "#outcome :is(dt, dd), .controls > button")
 
   page = tab.bounding_box(css("main"))
   if width == 1280 { expect page.y + page.height <= 800.0 }

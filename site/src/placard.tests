@@ -1,5 +1,6 @@
 import test_tabs { BrowserTab, css, open_tab }
-import ./reading { open_on_a_phone, open_worked_example, number }
+import ./driving { open_on_a_phone, open_worked_example }
+import ./reading { number }
 
 with test_tabs
 

@@ -1,10 +1,6 @@
-// Helpers that read the pictures back.
-import test_tabs { BrowserTab, css, open_blank_tab, open_tab }
+// Helpers that read the page back.
+import test_tabs { BrowserTab, css }
 import ./point { Frame, Point }
-
-// The tests' places, gaps and speeds were worked out for this routine apart from the page, from a
-// pendulum and then a parabola. Galla lets go at instant 87, and Teo at 99.
-pub fn open_worked_example() -> BrowserTab { open_tab("/?routine=93-87-91-99") }
 
 pub fn number(tab: BrowserTab, selector: Str, name: Str) -> F64 {
   tab.attribute(css(selector), name)?.to_float() else panic("{selector} has no {name}")
@@ -32,13 +28,6 @@ pub fn tile_start(tab: BrowserTab, trail: Str, instant: Int) -> Point {
   Point(number(tab, tile, "x1"), number(tab, tile, "y1"))
 }
 
-pub fn is_near(point: Point, x: F64, y: F64) -> Bool { (point - Point(x, y)).length() < 1.5 }
-
-// To within 2 cm of a place that's given in meters.
-pub fn is_at(point: Point, right: F64, up: F64) -> Bool {
-  (point - Point(100.0 * right, -100.0 * up)).length() <= 2.0
-}
-
 pub fn line_ends(tab: BrowserTab, selector: Str) -> (Point, Point) {
   (
     Point(number(tab, selector, "x1"), number(tab, selector, "y1")),
@@ -46,18 +35,35 @@ pub fn line_ends(tab: BrowserTab, selector: Str) -> (Point, Point) {
   )
 }
 
-pub fn open_with_ghosts(routine: Str) -> BrowserTab { open_tab("/?routine={routine}&ghosts=on") }
-
 // The routine that the sliders show, as the address writes it.
 pub fn settings(tab: BrowserTab) -> Text {
   sliders = ["Galla starts from", "Galla lets go at", "Teo starts from", "Teo lets go at"]
   sliders.map(slider => tab.value(slider)).join("-")
 }
 
-pub fn open_on_a_phone(address: Str, width: Int = 390, height: Int = 800) -> BrowserTab {
-  tab = open_blank_tab()
-  tab.add_touch_screen()
-  tab.resize(width, height)
-  tab.visit(address)
-  tab
+// To within 1.5 cm of a place that's given as the pictures have it.
+pub fn is_at_cm_down(point: Point, right: F64, down: F64) -> Bool {
+  (point - Point(right, down)).length() < 1.5
+}
+
+// To within 2 cm of a place that's given as the audience would measure it.
+pub fn is_at_meters_up(point: Point, right: F64, up: F64) -> Bool {
+  (point - Point(100.0 * right, -100.0 * up)).length() <= 2.0
+}
+
+// Where the time slider is.
+pub fn instant_shown(tab: BrowserTab) -> Int {
+  tab.value("Time").to_int() else panic("there's no time")
+}
+
+// Where the time slider ends.
+pub fn last_instant(tab: BrowserTab) -> Int {
+  tab.attribute("Time", "max")?.to_int() else panic("time has no end")
+}
+
+pub fn clock(tab: BrowserTab) -> Text { tab.texts(css("#clock")).join("") }
+
+pub fn expect_no_overlaps(tab: BrowserTab, selector: Str) {
+  boxes = tab.bounding_boxes(css(selector))
+  for i, box in boxes { expect not boxes[..i].any(other => other.overlaps(box)) }
 }

@@ -1,9 +1,10 @@
 import test_tabs { BrowserTab, css, open_tab }
+import ./driving { open_with_ghosts, open_worked_example }
 import ./figure { figure }
 import ./motion { flyer_at }
 import ./performance { Performance }
 import ./pose { mirrored, pose_at }
-import ./reading { open_with_ghosts, open_worked_example, is_near, shift, tile_start }
+import ./reading { instant_shown, is_at_cm_down, shift, tile_start }
 import ./rig { Flyer, routine_of, usual_routine }
 
 with test_tabs
@@ -21,7 +22,7 @@ fn shows_the_middle_of_instant_110(tab: BrowserTab) -> Bool {
   tab.value("Time") == "110"
     and (shift(tab, "#audience .flyer.galla") - Point(22.6, -606.0)).length() < 5.0
     and (teo_from_galla - Point(36.4, -37.4)).length() < 8.0
-    and is_near(shift(tab, "#border .cursor"), 490.0, 0.0)
+    and is_at_cm_down(shift(tab, "#border .cursor"), 490.0, 0.0)
 }
 
 test "dragging Galla along her arc moves all three pictures" {
@@ -55,7 +56,7 @@ test "a drag stays with the flyer that it began on, even over the other's arc" {
 
   // Galla is here at instant 100. Teo doesn't come by until after 125.
   tab.point_at(mosaic("audience"), -145.0, -591.0)
-  expect (tab.value("Time").to_int() else 0) > 120
+  expect instant_shown(tab) > 120
 }
 
 test "time stays put once the button is let go" {
@@ -252,8 +253,8 @@ fn drag_from(tab: BrowserTab, instant: Int, from: (F64, F64), to: (F64, F64)) {
 }
 
 fn is_under_the_pointer(tab: BrowserTab, flyer: Flyer, instant: Int) -> Bool {
-  shown = tab.value("Time").to_int() else panic("there's no time")
-  (shown - instant).abs() <= 1 and tab.count(css("#audience .flyer.{flyer.name}:hover")) == 1
+  (instant_shown(tab) - instant).abs() <= 1
+    and tab.count(css("#audience .flyer.{flyer.name}:hover")) == 1
 }
 
 test "a click on Teo's arc takes Teo, unless Galla herself hangs over it" {

@@ -1,6 +1,7 @@
 import random
 import test_tabs { BoundingBox, BrowserTab, css, open_tab, wait }
-import ./reading { open_on_a_phone, settings }
+import ./driving { open_on_a_phone }
+import ./reading { instant_shown, settings }
 
 with test_tabs
 
@@ -216,7 +217,7 @@ test "a scroll from anything that can be dragged changes nothing, and play goes 
     scroll_from(tab, tab.bounding_boxes(draggable)[i], aside: aside)
     expect settings(tab) == "95-98-90-100" and tab.address() == "/?routine=95-98-90-100"
     wait(600ms)
-    now = tab.value("Time").to_int() else panic("there's no time")
+    now = instant_shown(tab)
     expect if plays { 90 < now < 110 and tab.is_visible("Pause") } else { now == 90 }
   }
 

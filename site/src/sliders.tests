@@ -1,5 +1,6 @@
 import test_tabs { css, open_tab, wait }
-import ./reading { open_worked_example, is_near, shift }
+import ./driving { open_worked_example }
+import ./reading { is_at_cm_down, shift }
 import ./rig { routine_of }
 
 with test_tabs
@@ -17,8 +18,8 @@ test "a height slider moves its own flyer's start" {
   expect tab.texts(css(".sliders .number")) == ["7.5 m", "1.74 s", "9.5 m", "1.98 s"]
 
   tab.type("Time", "0")
-  expect is_near(shift(tab, "#audience .flyer.galla"), -1202.6, -750.0)
-  expect is_near(shift(tab, "#audience .flyer.teo"), 1332.6, -950.0)
+  expect is_at_cm_down(shift(tab, "#audience .flyer.galla"), -1202.6, -750.0)
+  expect is_at_cm_down(shift(tab, "#audience .flyer.teo"), 1332.6, -950.0)
 }
 
 test "a change sets the clock to the moment they pass" {

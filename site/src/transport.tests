@@ -1,14 +1,13 @@
-import test_tabs { BrowserTab, css, wait }
-import ./reading { open_worked_example, shift }
+import test_tabs { css, wait }
+import ./driving { open_worked_example }
+import ./reading { instant_shown, shift }
 
 with test_tabs
-
-fn instant(tab: BrowserTab) -> Int { tab.value("Time").to_int() else panic("there's no time") }
 
 test "the page waits at the moment they pass" {
   tab = open_worked_example()
   wait(2s)
-  expect instant(tab) == 105 and tab.is_visible("Play")
+  expect instant_shown(tab) == 105 and tab.is_visible("Play")
 }
 
 test "it plays in real time, stops at the end, and then plays again from the top" {
@@ -18,13 +17,13 @@ test "it plays in real time, stops at the end, and then plays again from the top
   tab.click("From the top")
   tab.click("From the top")
   wait(2400ms)
-  expect 116 <= instant(tab) <= 120
+  expect 116 <= instant_shown(tab) <= 120
   wait(2s)
-  expect instant(tab) == 203
+  expect instant_shown(tab) == 203
 
   tab.click("Play")
   wait(400ms)
-  expect 16 <= instant(tab) <= 20
+  expect 16 <= instant_shown(tab) <= 20
 }
 
 test "slow motion keeps the pace along the line steady" {
@@ -52,9 +51,9 @@ test "pausing, setting the time and changing the routine each stop the clock" {
     else => tab.type("Teo lets go at", "95")
   }
 
-  stopped_at = instant(tab)
+  stopped_at = instant_shown(tab)
   wait(1s)
-  expect instant(tab) == stopped_at and tab.is_visible("Play")
+  expect instant_shown(tab) == stopped_at and tab.is_visible("Play")
 }
 
 test "flipping Ghosts neither moves the clock nor stops it" {

@@ -1,6 +1,8 @@
 import test_tabs { BrowserTab, css, open_tab }
+import ./driving { open_with_ghosts, open_worked_example }
 import ./reading {
-  open_with_ghosts, open_worked_example, is_at, is_near, number, shift, tile_start, view_box,
+  expect_no_overlaps, is_at_cm_down, is_at_meters_up, last_instant, number, shift, tile_start,
+  view_box,
 }
 
 with test_tabs
@@ -26,13 +28,15 @@ fn from_the_string(tab: BrowserTab, point: Point) -> F64 {
 test "whoever it travels with stays in the middle, and the other goes by on the tiles" {
   tab = open_worked_example()
   tab.type("Time", "115")
-  expect is_near(drawn_at(tab, "galla"), 0.0, 0.0) and is_near(drawn_at(tab, "teo"), -93.5, -69.4)
-  expect is_near(tile_start(tab, "#traveler .trail", 115), -93.5, -69.4)
+  expect is_at_cm_down(drawn_at(tab, "galla"), 0.0, 0.0)
+    and is_at_cm_down(drawn_at(tab, "teo"), -93.5, -69.4)
+  expect is_at_cm_down(tile_start(tab, "#traveler .trail", 115), -93.5, -69.4)
 
   tab.click("Travel with Teo")
   expect tab.texts(css("#traveler figcaption")) == ["As Teo sees it"]
-  expect is_near(drawn_at(tab, "teo"), 0.0, 0.0) and is_near(drawn_at(tab, "galla"), 93.5, 69.4)
-  expect is_near(tile_start(tab, "#traveler .trail", 115), 93.5, 69.4)
+  expect is_at_cm_down(drawn_at(tab, "teo"), 0.0, 0.0)
+    and is_at_cm_down(drawn_at(tab, "galla"), 93.5, 69.4)
+  expect is_at_cm_down(tile_start(tab, "#traveler .trail", 115), 93.5, 69.4)
 }
 
 test "the gold tiles are evenly spaced along the string, and the path leaves it at both ends" {
@@ -119,7 +123,7 @@ test "when Teo lets go early, both ends of the line are still in the picture" {
   tab.type("Teo lets go at", "80")
   (start, end) = (tile_start(tab, "#traveler .trail", 98), tile_start(tab, "#traveler .trail", 122))
   expect tab.count(css("#traveler .gold")) == 24
-  expect is_near(start, 377.0, 239.0) and is_near(end, -342.0, 593.0)
+  expect is_at_cm_down(start, 377.0, 239.0) and is_at_cm_down(end, -342.0, 593.0)
   expect shown(tab).has(start) and shown(tab).has(end)
 }
 
@@ -140,8 +144,8 @@ test "a routine has one scale, at any time and for either viewer, and close up i
   tab = open_tab("/?routine={routine}")
   if each(false, true) { tab.click("Travel with Teo") }
   expect tab.count(css("#traveler .gold")) == tiles
-  for instant in ["0", "102", tab.attribute("Time", "max") else panic("time has no end")] {
-    tab.type("Time", instant)
+  for instant in [0, 102, last_instant(tab)] {
+    tab.type("Time", "{instant}")
     expect extent(tab) == expected and shown(tab).point_at(0.5, 0.5) == Point {}
   }
 
@@ -247,8 +251,7 @@ test "at any width, the writing covers neither the picture nor itself, and doesn
     // These have the longest inscription and the shortest.
     for instant in ["90", "150"] {
       tab.type("Time", instant)
-      boxes = tab.bounding_boxes(css("{writing}, .scrubber, .transport"))
-      for i, box in boxes { expect not boxes[..i].any(other => other.overlaps(box)) }
+      expect_no_overlaps(tab, "{writing}, .scrubber, .transport")
       expect tab.bounding_boxes(parts) == before
     }
   }
@@ -265,14 +268,15 @@ fn ghost_of(tab: BrowserTab, name: Str) -> Point {
 test "the partner's ghost rides exactly on them, and keeps to the string when they bend away" {
   tab = open_with_ghosts("95-98-86-100")
   tab.type("Time", "150")
-  expect is_at(drawn_at(tab, "teo"), -7.06, -1.57) and is_at(ghost_of(tab, "teo"), -7.56, -1.19)
+  expect is_at_meters_up(drawn_at(tab, "teo"), -7.06, -1.57)
+    and is_at_meters_up(ghost_of(tab, "teo"), -7.56, -1.19)
   expect from_the_string(tab, ghost_of(tab, "teo")) < 1e-6
 
   tab.type("Time", "125")
-  expect is_at(ghost_of(tab, "teo"), -1.86, -1.11)
+  expect is_at_meters_up(ghost_of(tab, "teo"), -1.86, -1.11)
   expect (ghost_of(tab, "teo") - drawn_at(tab, "teo")).length() < 1e-9
   tab.click("Travel with Teo")
-  expect is_at(ghost_of(tab, "galla"), 1.86, 1.11)
+  expect is_at_meters_up(ghost_of(tab, "galla"), 1.86, 1.11)
   expect (ghost_of(tab, "galla") - drawn_at(tab, "galla")).length() < 1e-9
 }
 
