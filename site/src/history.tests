@@ -1,7 +1,8 @@
+// What the browser's Back and Forward do.
 import random
-import test_tabs { BoundingBox, BrowserTab, css, open_tab, wait }
+import test_tabs { BrowserTab, css, open_tab, wait }
 import ./driving { open_on_a_phone }
-import ./reading { instant_shown, settings }
+import ./reading { settings }
 
 with test_tabs
 
@@ -10,7 +11,7 @@ fn press_keys(tab: BrowserTab, key: Str, times: Int) {
 }
 
 // Back has to go through these routines, from the last to the first, and Forward to retrace them.
-fn expect_history(tab: BrowserTab, routines: [Text]) {
+pub fn expect_history(tab: BrowserTab, routines: [Text]) {
   for i, routine in reverse routines {
     expect settings(tab) == routine
     if i > 0 { tab.back() }
@@ -58,11 +59,14 @@ table Slider | label: Str {
 
 type Act =
   | key(Slider, is_right: Bool)
+  | set(Slider, to: Int)
   | drag(Slider, is_by_finger: Bool)
   | press_elsewhere
   | leave_the_slider
   | pause
-  | reset
+  | show_me
+  | reset(is_by_key: Bool)
+  | reload
   | back
   | forward
 
@@ -74,7 +78,7 @@ fn draw_act(edit chance: random.Rng) -> Act {
     6 => :press_elsewhere
     7 => :leave_the_slider
     8 => :pause
-    9 => :reset
+    9 => :reset(is_by_key: false)
     10 => :back
     else => :forward
   }
@@ -109,13 +113,20 @@ fn drag(tab: BrowserTab, slider: Slider, is_by_finger: Bool) {
   expect tab.value(slider.label) != before
 }
 
-fn expect_steps_of(acts: [Act]) {
-  tab = open_tab("/")
+const reset_button = "Back to their usual routine"
+
+// The tab has to be on the usual routine, with nothing to go back to.
+fn expect_steps_of(tab: BrowserTab, acts: [Act]) {
+  first_address = tab.address()
   var history = History {}
   for act in acts {
     match act {
       :key(slider, is_right) => {
         tab.press_in(slider.label, if is_right { "right" } else { "left" })
+        history.record(settings(tab), run: slider)
+      }
+      :set(slider, to) => {
+        tab.type(slider.label, "{to}")
         history.record(settings(tab), run: slider)
       }
       :drag(slider, is_by_finger) => {
@@ -129,9 +140,17 @@ fn expect_steps_of(acts: [Act]) {
       }
       :leave_the_slider => tab.focus("Show me")
       :pause => wait(40s)
-      :reset => if tab.is_enabled("Back to their usual routine") {
-        tab.click("Back to their usual routine")
+      :show_me => {
+        tab.press_in("Show me", "enter")
+        history.record(settings(tab))
+      }
+      :reset(is_by_key) => if tab.is_enabled(reset_button) {
+        if is_by_key { tab.press_in(reset_button, "enter") } else { tab.click(reset_button) }
         history.record("95-98-86-100")
+      }
+      :reload => {
+        tab.reload()
+        history.run = none
       }
       :back => if history.at > 0 {
         tab.back()
@@ -145,6 +164,8 @@ fn expect_steps_of(acts: [Act]) {
 
     if history.run is some(slider) and not tab.is_focused(slider.label) { history.run = none }
     expect settings(tab) == history.routines[history.at]
+    expect tab.address()
+      == if history.at == 0 { first_address } else { "/?routine={settings(tab)}" }
   }
 
   for _ in history.at + 1..history.routines.size { tab.forward() }
@@ -155,7 +176,7 @@ test "each drag, button or run of keys is one step, whatever comes between them"
   set_time_limit(120s)
   var chance = random.new(each(0..8)), acts = List<Act>()
   for _ in 0..16 { acts.push(draw_act(edit chance)) }
-  expect_steps_of(acts)
+  expect_steps_of(open_tab("/"), acts)
 }
 
 test "only a change of focus or of routine splits a run of keys" {
@@ -170,75 +191,24 @@ test "only a change of focus or of routine splits a run of keys" {
     [:key(:his, is_right: false), :back],
   )
   key = Act.key(:his, is_right: true)
-  expect_steps_of([key] + between + [key, key])
+  expect_steps_of(open_tab("/"), [key] + between + [key, key])
 }
 
-// Puts a finger near a control's left end, swipes 150 px down, and expects the page to scroll.
-fn scroll_from(tab: BrowserTab, control: BoundingBox, aside: F64 = 0.0) {
-  page = css("main")
-  (x, y) = (control.x + 20.0, control.y + control.height / 2.0 - tab.bounding_box(page).y)
-  tab.scroll_by(page, 0.0, control.y - 200.0)
-  top = tab.bounding_box(page).y
-  tab.finger_down(page, x, y)
-  tab.finger_move(page, x + aside, y + 150.0)
-  tab.finger_up()
-  expect tab.bounding_box(page).y > top + 50.0
-}
-
-test "a scroll that starts on a slider leaves the encore won, and the clock where it was" {
+test "the address always has the routine, and Back undoes a button" {
   set_time_limit(120s)
-  tab = open_on_a_phone("/")
-  for _ in 0..6 { tab.tap("Next") }
-  tab.tap("Show me")
-  tab.type("Time", "100")
-  for slider in ["Teo lets go at", "Time"] {
-    scroll_from(tab, tab.bounding_box(slider))
-    expect settings(tab) == "95-103-94-106" and tab.address() == "/?routine=95-103-94-106"
-    expect tab.is_visible("“Same time tomorrow?” she says.")
-    expect tab.texts(css("#clock")) == ["2.00 s"] and tab.value("Time") == "100"
+  tab = open_tab("/")
+  for _ in 0..3 { tab.click("Next") }
+  var acts: List<Act> = [:set(:his, to: 80)]
+  for release in [81, 82] {
+    acts += each<List<Act>>(
+      [:set(:his, to: release)],
+      [:show_me, :back, :forward],
+      [:reset(is_by_key: true), :back, :forward],
+      [:reload],
+    )
   }
 
-  expect_history(tab, ["95-98-86-100", "95-103-94-106"])
-}
-
-// There's a step to go forward to, and the swipes are both straight and slanting.
-test "a scroll from anything that can be dragged changes nothing, and play goes on" {
-  set_time_limit(120s)
-  (plays, aside) = each((false, 0.0), (false, 90.0), (true, 0.0))
-  tab = open_on_a_phone("/")
-  tab.set_frame_rate(4)
-  tab.type("Teo starts from", "90")
-  tab.type("Teo lets go at", "110")
-  tab.back()
-  draggable = css("input[type=range], .scrubber")
-  for i in 0..tab.count(draggable) {
-    tab.type("Time", "90")
-    if plays { tab.press_in("Play", "enter") }
-    scroll_from(tab, tab.bounding_boxes(draggable)[i], aside: aside)
-    expect settings(tab) == "95-98-90-100" and tab.address() == "/?routine=95-98-90-100"
-    wait(600ms)
-    now = instant_shown(tab)
-    expect if plays { 90 < now < 110 and tab.is_visible("Pause") } else { now == 90 }
-  }
-
-  tab.forward()
-  expect_history(tab, ["95-98-86-100", "95-98-90-100", "95-98-90-110"])
-}
-
-test "a scroll doesn't end a run of keys" {
-  tab = open_on_a_phone("/")
-  tab.press_in("Teo lets go at", "right")
-  scroll_from(tab, tab.bounding_box("Teo lets go at"))
-  tab.press("right")
-  expect_history(tab, ["95-98-86-100", "95-98-86-102"])
-}
-
-test "a pinch with a finger on each of two sliders changes nothing" {
-  tab = open_on_a_phone("/")
-  tab.finger_down("Teo lets go at", 20.0, 12.0)
-  tab.finger_down("Teo starts from", 20.0, 12.0, finger: 2)
-  tab.cancel_touch()
-  expect settings(tab) == "95-98-86-100" and tab.address() == "/"
+  expect_steps_of(tab, acts)
 }
 
 test "a sideways drag or a tap sets a slider, and each is one step" {
@@ -256,4 +226,32 @@ test "a sideways drag or a tap sets a slider, and each is one step" {
   tab.finger_down("Time", 2.0, 12.0)
   tab.finger_up()
   expect tab.texts(css("#clock")) == ["0.00 s"]
+}
+
+test "Back recovers a winning routine that Show me has replaced" {
+  tab = open_tab("/?routine=93-95-91-97")
+  for _ in 0..5 { tab.click("Next") }
+  expect tab.is_visible("Thirty years. His hand is warm.")
+  tab.click("Show me")
+  expect tab.value("Teo lets go at") == "103"
+  tab.back()
+  expect tab.texts(css(".sliders .number")) == ["9.3 m", "1.90 s", "9.1 m", "1.94 s"]
+}
+
+test "Back and Forward change the routine, and leave the switch alone" {
+  set_time_limit(120s)
+  (link, is_on) = each(("/?routine=93-95-91-97", true), ("/?routine=93-95-91-97&ghosts=on", false))
+  tab = open_tab(link)
+  tab.type("Teo lets go at", "80")
+  tab.click("Ghosts")
+  if each(false, true) { tab.reload() }
+  tab.back()
+  expect settings(tab) == "93-95-91-97" and tab.is_checked("Ghosts") == is_on
+  tab.reload()
+  expect settings(tab) == "93-95-91-97" and tab.is_checked("Ghosts") == is_on
+
+  tab.click("Ghosts")
+  tab.forward()
+  expect settings(tab) == "93-95-91-80" and tab.is_checked("Ghosts") != is_on
+  expect tab.address().ends_with("&ghosts=on") != is_on
 }
