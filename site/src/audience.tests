@@ -1,7 +1,9 @@
 import test_tabs { BrowserTab, css, open_tab }
 import ./driving { open_with_ghosts, open_worked_example }
 import ./point { Frame }
-import ./reading { expect_no_overlaps, is_at_cm_down, last_instant, number, shift, tile_start, view_box }
+import ./reading {
+  expect_no_overlaps, is_at_cm_down, last_instant, number, shift, tile_start, view_box,
+}
 
 with test_tabs
 
@@ -201,13 +203,6 @@ test "with ghosts a routine has one scale at any time, and without them or close
   expect shown(tab) == close_up
   tab.click("Close up")
   expect shown(tab) == Frame { left: -1480.0, top: -1130.0, width: 2960.0, height: 1130.0 }
-}
-
-test "the encore has 65 tiles and a brush, with ghosts or without" {
-  tab = open_with_ghosts("95-103-94-106")
-  if each(false, true) { tab.click("Ghosts") }
-  expect tab.count(css("#border .tile")) == 65
-  expect tab.texts(css("#outcome dd")) == ["brush", "catches", "catches"]
 }
 
 test "at the end of the encore's flight, both ghosts are in the picture and clear of any words" {

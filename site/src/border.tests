@@ -1,5 +1,5 @@
 import test_tabs { css }
-import ./driving { open_worked_example }
+import ./driving { open_with_ghosts, open_worked_example }
 import ./reading { number, shift }
 
 with test_tabs
@@ -33,4 +33,10 @@ test "a routine with no shared instant has no gold in any picture" {
   tab.type("Teo lets go at", "125")
   expect tab.count(css("#border .tile, .trail .gold, .string")) == 0
   expect tab.texts(css("#border figcaption")) == ["In the air together: 0 tiles, 0.00 s"]
+}
+
+test "the encore has 65 tiles, with ghosts or without" {
+  tab = open_with_ghosts("95-103-94-106")
+  if each(false, true) { tab.click("Ghosts") }
+  expect tab.count(css("#border .tile")) == 65
 }

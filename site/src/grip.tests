@@ -1,10 +1,95 @@
 // What a pointer that holds the clock does to other pointers, and how it lets go.
 import test_tabs { BoundingBox, BrowserTab, css, wait }
-import ./driving { open_on_a_phone }
+import ./driving { mosaic, open_on_a_phone, open_worked_example, press }
 import ./history { expect_history }
+import ./point { Point }
 import ./reading { instant_shown, settings }
 
 with test_tabs
+
+test "time stays put once the button is let go" {
+  tab = open_worked_example()
+  press(tab, "border", 490.0, 0.0)
+  tab.pointer_up()
+  tab.point_at(mosaic("border"), 100.0, 0.0)
+  expect tab.value("Time") == "110"
+}
+
+test "a second finger is ignored, and an interrupted touch puts time back" {
+  tab = open_worked_example()
+  tab.type("Time", "30")
+  tab.finger_down(mosaic("border"), 490.0, 0.0)
+  tab.finger_down(mosaic("border"), 800.0, 0.0, finger: 2)
+  expect tab.value("Time") == "110"
+  tab.cancel_touch()
+  expect tab.value("Time") == "30"
+
+  tab.finger_down(mosaic("border"), 100.0, 0.0)
+  tab.finger_move(mosaic("border"), 490.0, 0.0)
+  expect tab.value("Time") == "110"
+}
+
+test "a touch holds a performance still, and it plays on if the touch is canceled" {
+  tab = open_worked_example()
+  tab.click("From the top")
+  tab.finger_down(mosaic("border"), 490.0, 0.0)
+  expect tab.is_visible("Play")
+  tab.cancel_touch()
+  expect tab.is_visible("Pause")
+}
+
+test "a pinch that spans two mosaics leaves time where it was" {
+  tab = open_worked_example()
+  tab.type("Time", "30")
+  tab.finger_down(mosaic("audience"), 22.6, -606.0)
+  tab.finger_down(mosaic("traveler"), 744.0, 87.0, finger: 2)
+  tab.cancel_touch()
+  expect tab.value("Time") == "30"
+}
+
+// Each mosaic, with its places for the middles of instants 110 and 115.
+const landmarks: List<(Text, Point, Point)> = [
+  ("audience", Point(22.6, -606.0), Point(102.2, -598.0)),
+  ("border", Point(490.0, 0.0), Point(540.0, 0.0)),
+  ("traveler", Point(36.4, -37.4), Point(-107.9, -73.0)),
+]
+
+test "only the first finger holds the clock, whichever mosaics two of them are on" {
+  set_time_limit(120s)
+  tab = open_worked_example()
+  (first, early, late) = each(landmarks)
+  for (second, at, _) in landmarks {
+    tab.type("Time", "30")
+    tab.finger_down(mosaic(first), early.x, early.y)
+    tab.finger_down(mosaic(second), at.x + 200.0, at.y, finger: 2)
+    expect tab.value("Time") == "110"
+    tab.cancel_touch()
+    expect tab.value("Time") == "30"
+
+    // The clock is free again afterward.
+    tab.finger_down(mosaic(first), late.x, late.y)
+    tab.finger_up()
+    expect tab.value("Time") == "115"
+  }
+}
+
+// That's all that the page hears if something else, such as a menu, swallows the release.
+test "time stays put once the browser has taken the pointer away" {
+  tab = open_worked_example()
+  (name, early, late) = each(landmarks)
+  press(tab, name, early.x, early.y)
+  tab.fire_event(mosaic(name), "lostpointercapture")
+  tab.point_at(mosaic(name), late.x, late.y)
+  expect tab.value("Time") == "110"
+}
+
+test "a press with Control, which opens a menu on a Mac, starts no drag" {
+  tab = open_worked_example()
+  tab.key_down("Control")
+  press(tab, "border", 490.0, 0.0)
+  tab.point_at(mosaic("border"), 100.0, 0.0)
+  expect tab.value("Time") == "105"
+}
 
 // Puts a finger near a control's left end, swipes 150 px down, and expects the page to scroll.
 fn scroll_from(tab: BrowserTab, control: BoundingBox, aside: F64 = 0.0) {

@@ -170,7 +170,7 @@ test "a press on a figure takes whoever is drawn in front, and one beside it who
   }
 }
 
-test "that holds as they pass through each other in each caption's answer" {
+test "as they overlap in each caption's answer, a press takes whoever is in front or nearest" {
   performance = Performance(each(captions.filter_map(caption => caption.challenge?.answer)))
   for later in 0..12 {
     time = moment_they_pass(performance) + F64(later)

@@ -4,7 +4,7 @@ fn played(routine: Str) -> Performance {
   Performance(read_routine(routine) else panic("{routine} isn't a routine"))
 }
 
-test "the ticket's misses have its figures and its instants" {
+test "a miss gives the instant when the bar was nearest, and how many centimeters short it fell" {
   (routine, flyer, instant, centimeters) = each(
     ("95-98-80-100", Flyer.teo, 146, 6),
     ("95-103-94-107", Flyer.teo, 175, 28),

@@ -1,5 +1,5 @@
 import test_tabs { BoundingBox, BrowserTab, css, open_tab, wait }
-import ./driving { open_on_a_phone }
+import ./driving { open_on_a_phone, open_with_ghosts }
 import ./performance { Performance }
 import ./point { Point }
 import ./reading { clock, expect_no_overlaps, number, shift }
@@ -169,4 +169,10 @@ test "both figures and the gap can be read whole, on a laptop and on a phone" {
 
   page = tab.bounding_box(css("main"))
   if width == 1280 { expect page.y + page.height <= 800.0 }
+}
+
+test "the encore has a brush and two catches, with ghosts or without" {
+  tab = open_with_ghosts("95-103-94-106")
+  if each(false, true) { tab.click("Ghosts") }
+  expect tab.texts(css("#outcome dd")) == ["brush", "catches", "catches"]
 }

@@ -1,6 +1,9 @@
 import test_tabs { BrowserTab, css, open_tab }
 import ./driving { open_with_ghosts, open_worked_example }
-import ./reading { expect_no_overlaps, is_at_cm_down, is_at_meters_up, last_instant, number, shift, tile_start, view_box }
+import ./reading {
+  expect_no_overlaps, is_at_cm_down, is_at_meters_up, last_instant, number, shift, tile_start,
+  view_box,
+}
 
 with test_tabs
 
