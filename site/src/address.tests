@@ -1,5 +1,5 @@
 import test_tabs { css, open_tab, wait }
-import ./reading { settings }
+import ./reading { clock, settings }
 
 test "every routine reads back as it was written" (routine: Routine) {
   expect read_routine(write_routine(routine)) == routine
@@ -61,4 +61,25 @@ test "a flip in a run of quick changes loses none of them" with test_tabs {
 
   wait(1s)
   expect settings(tab) == "93-95-91-89" and tab.address() == "/?routine=93-95-91-89&ghosts=on"
+}
+
+test "the address keeps neither the clock, the caption, the viewer nor the other switches"
+    with test_tabs {
+  tab = open_tab("/?routine=95-103-94-106")
+  for _ in 0..4 { tab.click("Next") }
+  for control in ["Close up", "Slow in the air", "Travel with Teo"] { tab.click(control) }
+  tab.type("Time", "30")
+  expect tab.address() == "/?routine=95-103-94-106"
+  tab.reload()
+  expect settings(tab) == "95-103-94-106" and clock(tab) == "2.22 s" and tab.is_visible("1 of 7")
+  expect not tab.is_checked("Close up") and tab.is_checked("Slow in the air")
+  expect tab.texts(css("#traveler figcaption")) == ["As Galla sees it"]
+}
+
+test "an address whose routine is out of range still turns the ghosts on" with test_tabs {
+  tab = open_tab("/?routine=95-98-86-126&ghosts=on")
+  expect settings(tab) == "95-98-86-100" and clock(tab) == "2.20 s" and tab.is_checked("Ghosts")
+  expect tab.texts(css("#fall")) == ["Both have fallen 0.20 m below their ghosts."]
+  tab.click("Ghosts")
+  expect tab.address() == "/?routine=95-98-86-100"
 }

@@ -1,6 +1,6 @@
-import test_tabs { css }
+import test_tabs { css, open_tab }
 import ./driving { open_with_ghosts, open_worked_example }
-import ./reading { number, shift }
+import ./reading { clock, number, shift }
 
 with test_tabs
 
@@ -39,4 +39,10 @@ test "the encore has 65 tiles, with ghosts or without" {
   tab = open_with_ghosts("95-103-94-106")
   if each(false, true) { tab.click("Ghosts") }
   expect tab.count(css("#border .tile")) == 65
+}
+
+test "a border of one tile is written in the singular, and the page opens on that tile" {
+  tab = open_tab("/?routine=95-93-86-117")
+  expect tab.texts(css("#border figcaption")) == ["In the air together: 1 tile, 0.02 s"]
+  expect clock(tab) == "2.34 s"
 }

@@ -7,7 +7,7 @@ import ./motion { flyer_at }
 import ./performance { Performance }
 import ./point { Point }
 import ./pose { mirrored, pose_at }
-import ./reading { instant_shown, shift, tile_start }
+import ./reading { clock, instant_shown, shift, tile_start }
 import ./rig { Flyer, routine_of, usual_routine }
 
 with test_tabs
@@ -157,4 +157,12 @@ test "a press takes whoever the browser has painted there, close up or with ghos
   }
 
   expect taken.size == 2
+}
+
+test "a press on Galla's ghost takes her just outside her outline, and the ghost a little farther out" {
+  tab = open_with_ghosts("95-98-86-100")
+  for (y, time) in [(115.0, "0.00 s"), (111.0, "2.00 s")] {
+    drag_from(tab, 120, (829.0, y), (405.0, 60.0))
+    expect clock(tab) == time
+  }
 }

@@ -3,7 +3,7 @@ import test_tabs { BoundingBox, BrowserTab, css, wait }
 import ./driving { mosaic, open_on_a_phone, open_worked_example, press }
 import ./history { expect_history }
 import ./point { Point }
-import ./reading { instant_shown, settings }
+import ./reading { clock, instant_shown, settings }
 
 with test_tabs
 
@@ -157,4 +157,15 @@ test "a pinch with a finger on each of two sliders changes nothing" {
   tab.finger_down("Teo starts from", 20.0, 12.0, finger: 2)
   tab.cancel_touch()
   expect settings(tab) == "95-98-86-100" and tab.address() == "/"
+}
+
+test "a canceled touch doesn't undo a button or Back that came while the finger was down" {
+  tab = open_on_a_phone("/")
+  tab.type("Teo starts from", "90")
+  tab.type("Time", "30")
+  tab.finger_down("Teo lets go at", 2.0, 12.0)
+  expect settings(tab) == "95-98-90-75"
+  if each(false, true) { tab.back() } else { tab.press_in("Back to their usual routine", "enter") }
+  tab.cancel_touch()
+  expect settings(tab) == "95-98-86-100" and clock(tab) == "0.60 s"
 }

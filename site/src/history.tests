@@ -2,7 +2,7 @@
 import random
 import test_tabs { BrowserTab, css, open_tab, wait }
 import ./driving { open_on_a_phone }
-import ./reading { settings }
+import ./reading { clock, instant_shown, settings }
 
 with test_tabs
 
@@ -254,4 +254,61 @@ test "Back and Forward change the routine, and leave the switch alone" {
   tab.forward()
   expect settings(tab) == "93-95-91-80" and tab.is_checked("Ghosts") != is_on
   expect tab.address().ends_with("&ghosts=on") != is_on
+}
+
+// Presses the middle of "Teo lets go at", and leaves the button down this far from its right end.
+fn drag_to_the_right_end(tab: BrowserTab, beyond: F64 = 0.0, above: F64 = 0.0) {
+  width = tab.bounding_box("Teo lets go at").width
+  tab.point_at("Teo lets go at", width / 2.0, 12.0)
+  tab.pointer_down()
+  tab.point_at("Teo lets go at", width + beyond, 12.0 - above)
+}
+
+test "the outcome follows a drag before the address does, and it's no step if it comes back" {
+  tab = open_tab("/")
+  tab.type("Teo starts from", "90")
+  drag_to_the_right_end(tab)
+  expect tab.texts(css("#outcome dd")) == ["never pass", "catches", "misses by 2.18 m"]
+  expect tab.address() == "/?routine=95-98-90-100"
+  tab.point_at("Teo lets go at", tab.bounding_box("Teo lets go at").width / 2.0, 12.0)
+  tab.pointer_up()
+  expect_history(tab, ["95-98-86-100", "95-98-90-100"])
+}
+
+test "a drag that's let go far from its slider is a step, and the next key is another" {
+  tab = open_tab("/")
+  drag_to_the_right_end(tab, beyond: 300.0, above: 200.0)
+  tab.pointer_up()
+  expect tab.address() == "/?routine=95-98-86-125"
+  tab.press("left")
+  expect tab.address() == "/?routine=95-98-86-124"
+  expect_history(tab, ["95-98-86-100", "95-98-86-125", "95-98-86-124"])
+}
+
+test "a flip of Ghosts during a drag reaches the address without the drag" {
+  tab = open_tab("/")
+  drag_to_the_right_end(tab)
+  tab.press_in("Ghosts", "space")
+  expect settings(tab) == "95-98-86-125" and tab.address() == "/?routine=95-98-86-100&ghosts=on"
+  tab.pointer_up()
+  expect tab.address() == "/?routine=95-98-86-125&ghosts=on"
+  tab.back()
+  expect settings(tab) == "95-98-86-100" and tab.is_checked("Ghosts")
+}
+
+test "Show me plays from the top each time, but is only a step when it changes the routine" {
+  tab = open_tab("/")
+  tab.set_frame_rate(10)
+  for _ in 0..3 { tab.click("Next") }
+  for _ in 0..2 {
+    tab.click("Show me")
+    expect settings(tab) == "93-110-91-99" and clock(tab) == "0.00 s"
+    wait(1s)
+    expect instant_shown(tab) > 25 and tab.is_visible("Pause")
+  }
+
+  tab.back()
+  wait(1s)
+  expect settings(tab) == "95-98-86-100" and clock(tab) == "2.20 s"
+  expect tab.is_visible("Play") and tab.is_visible("4 of 7")
 }

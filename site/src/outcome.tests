@@ -176,3 +176,8 @@ test "the encore has a brush and two catches, with ghosts or without" {
   if each(false, true) { tab.click("Ghosts") }
   expect tab.texts(css("#outcome dd")) == ["brush", "catches", "catches"]
 }
+
+test "one shared instant is enough to measure the gap between their hands" {
+  tab = open_tab("/?routine=95-93-86-117")
+  expect tab.texts(css("#outcome dd")) == ["171 cm apart", "catches", "misses by 2.60 m"]
+}

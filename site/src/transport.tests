@@ -1,4 +1,4 @@
-import test_tabs { css, wait }
+import test_tabs { css, open_tab, wait }
 import ./driving { open_worked_example }
 import ./reading { instant_shown, shift }
 
@@ -88,4 +88,13 @@ test "the time slider takes the room that its row has left" {
     tab.resize(width, 800)
     expect tab.bounding_box("Time").width > 250.0
   }
+}
+
+test "Slow in the air slows nothing if there's no shared flight" {
+  (routine, expected) = each(("95-97-94-125", 150), ("95-98-86-100", 105))
+  tab = open_tab("/?routine={routine}")
+  tab.set_frame_rate(25)
+  tab.click("From the top")
+  wait(3s)
+  expect (instant_shown(tab) - expected).abs() <= 5
 }
