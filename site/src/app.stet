@@ -1,5 +1,7 @@
 import ./audience { AudienceMosaic }
 import ./border { BorderMosaic }
+import ./grip
+import ./history
 import ./outcome { Outcome }
 import ./placard { Placard }
 import ./rig { usual_routine }
@@ -9,7 +11,13 @@ import ./transport { Transport }
 import ./traveler { TravelingMosaic }
 
 view Page() {
-  <main class="dark">
+  // The end of a drag bubbles up to here, whichever mosaic or slider has the pointer.
+  <main
+    class="dark"
+    on.pointerup={history.end_drag(event.id)}
+    on.lostpointercapture={history.end_drag(event.id)}
+    on.pointercancel={grip.cancel(event.id)}
+  >
     <header>
       <h1>"The Moment They Pass"</h1>
       <p>
@@ -23,7 +31,7 @@ view Page() {
       <button
         class="small"
         disabled={show.routine == usual_routine}
-        on.click={show.rehearse(usual_routine)}
+        on.click={history.change_by_button(usual_routine)}
       >
         "Back to their usual routine"
       </button>

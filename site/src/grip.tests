@@ -1,4 +1,3 @@
-// What a pointer that holds the clock does to other pointers, and how it lets go.
 import test_tabs { BoundingBox, BrowserTab, css, wait }
 import ./driving { mosaic, open_on_a_phone, open_worked_example, press }
 import ./history { expect_history }

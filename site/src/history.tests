@@ -1,4 +1,3 @@
-// What the browser's Back and Forward do.
 import random
 import test_tabs { BrowserTab, css, open_tab, wait }
 import ./driving { open_on_a_phone }

@@ -1,5 +1,6 @@
 // Shows one caption at a time.
 import icons { Icon }
+import ./history
 import ./show
 import ./story { Caption, Challenge, captions }
 
@@ -49,7 +50,7 @@ fn turn_to(next: Int) {
 
 fn show_me() {
   if @caption.needs_ghosts { show.set_ghosts(true) }
-  if @caption.challenge is some(challenge) { show.rehearse(challenge.answer) }
+  if @caption.challenge is some(challenge) { history.change_by_button(challenge.answer) }
   show.play_from_the_top()
 }
 

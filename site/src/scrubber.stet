@@ -1,8 +1,9 @@
+import ./grip
 import ./point { Frame, Point }
-import ./show
 
 // A drawing in which time can be dragged. It reports where the pointer is in the drawing's own
-// units: once to `on.grab` as it comes down, and to `on.pull` then and whenever it moves.
+// units: once to `on.grab` as it comes down, and to `on.pull` then and whenever it moves. `Page`
+// hears the drag end.
 pub view Scrubber(frame: Frame, label: Str, children: view(), on.grab: Point, on.pull: Point) {
   fn place_of(event: PointerEvent) -> Point {
     frame.point_at(event.x / event.width, event.y / event.height)
@@ -11,23 +12,20 @@ pub view Scrubber(frame: Frame, label: Str, children: view(), on.grab: Point, on
   fn grab(event: PointerEvent) {
     // On a Mac, Control turns a press into a call for the menu.
     if event.button != 0 or event.ctrl { return }
-    if not show.take_hold(event.id) { return }
+    if not grip.take_hold(event.id) { return }
     on.grab(place_of(event))
     on.pull(place_of(event))
   }
 
   <svg
     class="scrubber"
-    class.held={show.holder is not none}
+    class.held={grip.is_held}
     viewBox={frame.view_box()}
     preserveAspectRatio="none"
     role="img"
     aria-label={label}
     on.pointerdown={grab(event)}
-    on.pointermove={if show.holder == event.id { on.pull(place_of(event)) }}
-    on.pointerup={show.let_go(event.id)}
-    on.lostpointercapture={show.let_go(event.id)}
-    on.pointercancel={show.put_back(event.id)}
+    on.pointermove={if grip.is_held_by(event.id) { on.pull(place_of(event)) }}
   >
     children()
   </svg>

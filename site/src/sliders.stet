@@ -1,4 +1,5 @@
 import ./dials { Catchers, Dial }
+import ./history
 import ./range { Range }
 import ./rig { Flyer }
 import ./show
@@ -42,8 +43,8 @@ view Slider(flyer: Flyer, dial: Dial) {
       min={dial.low}
       max={dial.high}
       reading={@reading}
-      on.slide={show.slide(dial.turned(show.routine, flyer, value), @name)}
-      on.blur={show.end_the_run()}
+      on.slide={history.change_by_slider(dial.turned(show.routine, flyer, value), @name)}
+      on.blur={history.end_run_of_keys()}
     />
     <span class="marks" aria-hidden="true">
       for notch, catchers in @forecast key notch { <i class={catchers.name}></i> }
