@@ -6,6 +6,9 @@ import ./tiles { Layer, Stone, Tile, square }
 
 const arm_length = 64.0
 
+// The dark stroke along the edges of a flyer's tiles. Half of it lies outside them.
+pub const outline_width = 9.0
+
 pub fn figure(flyer: Flyer, pose: Pose) -> List<Layer> {
   (costume, tights) = if flyer == :galla {
     (Stone.coral, Stone.ivory)

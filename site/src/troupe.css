@@ -8,4 +8,4 @@
 /* Chromium paints a blot if a dash starts just where two quarters of the circle meet. */
 .spark { fill: none; stroke: #fff6d6; stroke-width: 80; stroke-dasharray: 0.7 3.3; stroke-dashoffset: -0.15 }
 
-.outline { fill: none; stroke: var(--grout); stroke-width: 9; stroke-linejoin: round }
+.outline { fill: none; stroke: var(--grout); stroke-linejoin: round }

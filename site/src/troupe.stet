@@ -1,5 +1,5 @@
 import ./backdrops { column_x }
-import ./figure { figure }
+import ./figure { figure, outline_width }
 import ./motion { bar_at, flyer_at }
 import ./netting { cords }
 import ./point { Point }
@@ -35,6 +35,7 @@ view Figure(flyer: Flyer) {
       // A dark outline sets the figure off from the gold behind it.
       <path
         class="outline"
+        stroke-width={outline_width}
         d={@layers.flat_map(layer => layer.map(patch => patch.outline)).join("")}
       />
       for i, layer in @layers key i { <Tilework patches={layer} joint={1.1}/> }
