@@ -1,14 +1,17 @@
 // The still parts of the mosaics, after the vaults of Ravenna.
 import random
 import ./point { Frame, Point }
+import ./tent_size { column_middle, column_width, tent_height, tent_width }
 import ./tiles { Layer, Stone, Tile, course, ring, square }
 
-pub const column_x = 1432.0
+const side = F64(tent_width) / 2.0
+const top = -F64(tent_height)
 const meeting_place = Point(0.0, -620.0)
 
 pub fn tent(frame: Frame) -> List<Layer> {
   sky = ripples(frame, meeting_place, 23.0, [:azure, :lapis, :lapis, :night])
-  behind: List<Layer> = [sky, stars(), ground(), valance(), column(-column_x) + column(column_x)]
+  columns = column(-column_middle) + column(column_middle)
+  behind: List<Layer> = [sky, stars(), ground(), valance(), columns]
   behind + crowd()
 }
 
@@ -94,7 +97,7 @@ fn ground() -> List<Tile> {
   var tiles = List<Tile>()
   for row, stone in [Stone.pine, :pine, :malachite, :malachite, :jade] {
     y = -11.0 - F64(row) * 23.0
-    tiles += course(Point(-1480.0 - F64(row) * 9.0, y), Point(1480.0, y), 23.0, _ => stone)
+    tiles += course(Point(-side - F64(row) * 9.0, y), Point(side, y), 23.0, _ => stone)
   }
 
   tiles
@@ -136,10 +139,11 @@ fn face(head: Point, hair: Stone) -> List<Tile> {
 // A column with a white stripe wound round it.
 fn column(x: F64) -> List<Tile> {
   stripes = [Stone.marble, :marble, :porphyry, :porphyry, :porphyry, :wine]
+  size = column_width / 4.0
   var tiles = List<Tile>()
   for strip in 0..4 {
-    at = x + (F64(strip) - 1.5) * 24.0 * x.sign()
-    tiles += course(Point(at, 0.0), Point(at, -1130.0), 24.0, i => stripes[(i + strip) % 6])
+    at = x + (F64(strip) - 1.5) * size * x.sign()
+    tiles += course(Point(at, 0.0), Point(at, top), size, i => stripes[(i + strip) % 6])
   }
 
   tiles
@@ -149,7 +153,7 @@ fn column(x: F64) -> List<Tile> {
 fn valance() -> List<Tile> {
   var tiles = List<Tile>()
   for scallop in -9..=9 {
-    center = Point(F64(scallop) * 165.0, -1130.0)
+    center = Point(F64(scallop) * 165.0, top)
     for i, stone in [Stone.marble, :wine, :porphyry, :porphyry, :ochre] {
       tiles += ring(center, 9.0 + F64(i) * 17.0, 17.0, _ => stone)
         .filter(tile => tile.from.y > center.y - 20.0)

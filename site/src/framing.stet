@@ -6,6 +6,7 @@ import ./point { Frame }
 import ./rig { Flyer }
 import ./scene { Scene }
 import ./space { Vector, centimeter, meter }
+import ./tent_size { tent_height, tent_width }
 
 // Centimeters from the viewer to the side and to the top, when the picture hasn't had to draw back.
 const usual_across = 1040
@@ -70,10 +71,7 @@ spec fn has_a_meter_to_spare(up: Int, seen: Vector) -> Bool {
   seen.y.abs() + meter <= up and (seen.x.abs() + meter) * 67 <= up * 208
 }
 
-// In centimeters. The audience's mosaic shows just the tent, until it has to draw back.
-const tent_width = 2960
-const tent_height = 1130
-
+// The audience's mosaic shows just the tent, until it has to draw back.
 pub const tent_frame = frame_from_the_floor(tent_height * centimeter)
 
 pub fn audience_frame(performance: Performance, shown: Ghosts?) -> Frame {

@@ -1,11 +1,10 @@
 // The shape of the net, which gives under whoever is in it.
-import ./backdrops { column_x }
 import ./physics { net_height }
 import ./point { Point }
 import ./space { centimeter }
+import ./tent_size { column_inner_face }
 
 const knots = 60
-const half_span = column_x - 48.0
 const mesh_depth = 34.0
 
 // From a flyer's middle to the cord that they lie on.
@@ -18,7 +17,7 @@ const dip_width = 420.0
 pub fn cords(flyers: [Point]) -> List<List<Point>> {
   patterns: List<[F64; 2]> = [[0.0, 0.0], [1.0, 1.0], [0.0, 1.0], [1.0, 0.0]]
   patterns.map(pattern => List.filled_by(knots + 1, knot => {
-    x = half_span * (2.0 * F64(knot) / F64(knots) - 1.0)
+    x = column_inner_face * (2.0 * F64(knot) / F64(knots) - 1.0)
     Point(x, top_cord(x, flyers) + pattern[knot % 2] * mesh_depth)
   }))
 }

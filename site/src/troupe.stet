@@ -1,4 +1,3 @@
-import ./backdrops { column_x }
 import ./figure { figure, outline_width }
 import ./motion { bar_at, flyer_at }
 import ./netting { cords }
@@ -6,6 +5,7 @@ import ./point { Point }
 import ./pose { pose_at }
 import ./rig { Flyer, pair }
 import ./show
+import ./tent_size { column_inner_face }
 import ./tiles { course, set_in_mortar }
 import ./tilework { Tilework }
 
@@ -75,9 +75,9 @@ view Trapeze(owner: Flyer) {
 
 view Perch(flyer: Flyer) {
   seat = Point.of(flyer.start(show.routine.of(flyer).height)) + Point(0.0, 28.0)
-  wall = Point((column_x - 48.0).copysign(seat.x), seat.y)
-  plank = course(wall, seat + Point(F64(flyer.facing) * 10.0, 0.0), 20.0, _ => :ochre)
-  strut = course(wall + Point(0.0, 90.0), wall.toward(seat, 0.7), 14.0, _ => :ochre)
+  bracket = Point(column_inner_face.copysign(seat.x), seat.y)
+  plank = course(bracket, seat + Point(F64(flyer.facing) * 10.0, 0.0), 20.0, _ => :ochre)
+  strut = course(bracket + Point(0.0, 90.0), bracket.toward(seat, 0.7), 14.0, _ => :ochre)
 
   <g class="rigging perch {flyer.name}">
     <Tilework patches={set_in_mortar(strut + plank)} joint={2.2}/>
