@@ -1,10 +1,9 @@
 // The first mosaic: the whole tent, as the audience sees it.
 import ./apparitions { Apparitions, Track }
 import ./backdrops { night_sky, tent }
-import ./framing { audience_frame, tent_frame }
+import ./framing { audience_close_up, audience_frame, audience_usual_frame }
 import ./handles { Handle, handle_at }
 import ./motion { arc, nearest_on }
-import ./point { Point }
 import ./rig { Flyer, pair }
 import ./scrubber { Scrubber }
 import ./show
@@ -13,18 +12,18 @@ import ./trail { Trail }
 import ./troupe { Troupe }
 import ./words { how_far_fallen }
 
-live backdrop = tent(tent_frame)
-live sky = night_sky(tent_frame)
+live backdrop = tent(audience_usual_frame)
+live sky = night_sky(audience_usual_frame)
 
-// The backdrops are laid and painted once, for the wall. When the picture draws back, the browser
-// only has to shrink the finished tent.
-live wall = if show.is_close_up {
-  tent_frame.magnified(2.0, Point(0.0, -670.0))
+// The backdrops are laid and painted once. When the picture draws back, the browser only has to
+// shrink the finished tent.
+live backdrop_frame = if show.is_close_up { audience_close_up } else { audience_usual_frame }
+
+live frame = if show.is_close_up {
+  audience_close_up
 } else {
-  tent_frame
+  audience_frame(show.performance, show.ghosts)
 }
-
-live frame = if show.is_close_up { @wall } else { audience_frame(show.performance, show.ghosts) }
 
 pub view AudienceMosaic() {
   var held = Handle { flyer: :galla }
@@ -39,12 +38,14 @@ pub view AudienceMosaic() {
       </p>
     }
     <div class="picture">
-      if show.wants_ghosts { <Backdrop class="sky" frame={tent_frame} layers={@sky}/> }
+      if show.wants_ghosts {
+        <Backdrop class="sky" frame={audience_usual_frame} layers={@sky}/>
+      }
       <Backdrop
         class="tent"
-        frame={@wall}
+        frame={@backdrop_frame}
         layers={@backdrop}
-        style.scale="{@wall.height / @frame.height}"
+        style.scale="{@backdrop_frame.height / @frame.height}"
       />
       <Scrubber
         frame={@frame}

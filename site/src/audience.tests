@@ -1,6 +1,6 @@
 import test_tabs { BrowserTab, css, open_tab }
 import ./driving { open_with_ghosts, open_worked_example }
-import ./point { Frame }
+import ./point { Frame, Point }
 import ./reading {
   expect_no_overlaps, is_at_cm_down, last_instant, number, shift, tile_start, view_box,
 }

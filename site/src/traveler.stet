@@ -3,7 +3,7 @@
 import ./apparitions { PartnersGhost }
 import ./arrow { arrow_place }
 import ./backdrops { edging, pool, pool_tile }
-import ./framing { usual_frame, whole_line_frame }
+import ./framing { traveler_close_up, traveler_frame, traveler_usual_frame }
 import ./motion { Step, drift, flyer_at, nearest_on }
 import ./point { Frame, Point }
 import ./rig { Flyer }
@@ -16,14 +16,14 @@ import ./trail { Trail }
 import ./troupe { Troupe }
 import ./words { what_is_seen }
 
-live ground: List<Layer> = [pool(usual_frame)]
-live rim: List<Layer> = [edging(usual_frame.grown(-8.0))]
+live ground: List<Layer> = [pool(traveler_usual_frame)]
+live rim: List<Layer> = [edging(traveler_usual_frame.grown(-8.0))]
 
-// The tilework keeps its size on the wall, so it's only laid once. The world is drawn over it in a
+// The tilework keeps its size on the page, so it's only laid once. The world is drawn over it in a
 // frame of its own, which is some number of times as large.
-live wall = if show.is_close_up { usual_frame.magnified(1.6, Point {}) } else { usual_frame }
-live frame = if show.is_close_up { @wall } else { whole_line_frame(show.performance) }
-live drawn_back = @frame.height / @wall.height
+live backdrop_frame = if show.is_close_up { traveler_close_up } else { traveler_usual_frame }
+live frame = if show.is_close_up { traveler_close_up } else { traveler_frame(show.performance) }
+live drawn_back = @frame.height / @backdrop_frame.height
 
 pub view TravelingMosaic() {
   var viewer = Flyer.galla
@@ -33,9 +33,9 @@ pub view TravelingMosaic() {
   <figure id="traveler" class="mosaic" class.weightless={show.scene.both_fly()}>
     <figcaption>"As {@viewer.title} sees it"</figcaption>
     <div class="picture">
-      <Backdrop frame={@wall} layers={@ground}/>
+      <Backdrop frame={@backdrop_frame} layers={@ground}/>
       <PaleRings frame={@frame} tile_size={pool_tile * @drawn_back}/>
-      <Backdrop frame={@wall} layers={@rim}/>
+      <Backdrop frame={@backdrop_frame} layers={@rim}/>
       <Scrubber
         frame={@frame}
         label="The path of {@viewer.partner().title}, as {@viewer.title} sees it"

@@ -1,7 +1,7 @@
 // The rules that hold only because of where the trapezes hang and how far the sliders go. They're
 // false of scenes in general, so they're tried on every routine in place of a proof.
 import /site/src/arrow { arrow_place }
-import /site/src/framing { audience_frame, whole_line_frame }
+import /site/src/framing { audience_frame, traveler_frame }
 import /site/src/ghosts { ghosts_of }
 import /site/src/miss { nearest_miss }
 import /site/src/motion { Step, bar_at, drift, flyer_at }
@@ -186,7 +186,7 @@ fn border_has_room(performance: Performance) -> Bool {
 // This follows the claims on the line and on its frame into the picture's own centimeters, which
 // are rounded.
 fn line_is_shown(performance: Performance, viewer: Flyer) -> Bool {
-  frame = whole_line_frame(performance)
+  frame = traveler_frame(performance)
   gold = drift(performance, viewer).filter(tile => tile.metal == :gold)
   ends = gold.map(tile => tile.from) + gold.map(tile => tile.to)
   is_even = gold.all(tile => ((tile.to - tile.from) - (gold[0].to - gold[0].from)).length() < 1e-9)
@@ -200,7 +200,7 @@ fn line_is_shown(performance: Performance, viewer: Flyer) -> Bool {
 // At the usual scale, the arrow's words are within 44 cm of their place, and its head is within
 // 26 cm of a point 72 cm on. Both have to be in the picture, and off a line that's 28 cm wide.
 fn arrow_is_clear(performance: Performance, viewer: Flyer) -> Bool {
-  frame = whole_line_frame(performance)
+  frame = traveler_frame(performance)
   size = frame.height / 670.0
   steps = drift(performance, viewer)
   gold = steps.filter(tile => tile.metal == :gold)
@@ -214,7 +214,7 @@ fn arrow_is_clear(performance: Performance, viewer: Flyer) -> Bool {
   })
 }
 
-// This follows the claim on the audience's ceiling into the picture's own centimeters. A track is
+// This follows the claim on `audience_top` into the picture's own centimeters. A track is
 // straight, so it's in the picture for the whole shared flight if both ends of that stretch are.
 fn ghosts_are_shown(performance: Performance) -> Bool {
   frame = audience_frame(performance, ghosts_of(performance))
