@@ -1,9 +1,11 @@
 .apparition { fill: #eeeaff; fill-opacity: 0.85; stroke: #4a4f8c; stroke-width: 1.5; stroke-linejoin: round }
 
+/* The dashes add up to 10, which is each tile's share of the pathLength in apparitions.stet. */
 .track line { stroke: #e6e0ff; stroke-width: 14; stroke-opacity: 0.35; stroke-dasharray: 0 1.5 7 1.5 }
 .track .lit { stroke-opacity: 0.5 }
 
-/* Chromium paints a blot if a dash starts just where two quarters of the circle meet. */
+/* A dash and its gap are 4 of the pathLength in apparitions.stet. They're offset, since Chromium
+   paints a blot if a dash starts just where two quarters of the circle meet. */
 .halo {
   fill: #e6e0ff38;
   stroke: #e6e0ffa0;

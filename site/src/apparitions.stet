@@ -34,6 +34,8 @@ pub view PartnersGhost(viewer: Flyer) {
   ghosts = show.ghosts_abroad else return
   at = ghost_seen_at(show.performance, ghosts, viewer, show.time)
 
+  // Its tiles are dashes in apparitions.css, which repeat every 4. So a `pathLength` of 128
+  // makes 32.
   <circle class="halo" cx={at.x} cy={at.y} r="90" pathLength="128"/>
   <Apparition flyer={viewer.partner()} at={at}/>
 }
@@ -57,7 +59,8 @@ pub view Track(ghosts: Ghosts, flyer: Flyer) {
 }
 
 // A ghost's steps are all alike, so its tiles can be the dashes of one line, which keeps the
-// sliders quick.
+// sliders quick. The dashes in apparitions.css repeat every 10, so `pathLength` has 10 for each
+// tile.
 view PaleTiles(ghosts: Ghosts, flyer: Flyer, until: Int, ...line) {
   (from, to) = (Point.of(ghosts.place(flyer, ghosts.start)), Point.of(ghosts.place(flyer, until)))
 

@@ -2,7 +2,7 @@
 import random
 import ./point { Frame, Point }
 import ./tent_size { column_middle, column_width, tent_height, tent_width }
-import ./tiles { Layer, Stone, Tile, course, ring, square }
+import ./tiles { Layer, Stone, Tile, course, ring, square_tile }
 
 const side = F64(tent_width) / 2.0
 const top = -F64(tent_height)
@@ -36,7 +36,7 @@ pub fn pool(frame: Frame) -> Layer {
 // Fills a frame with rings, which shade from the first stone to the last by mixing them.
 fn ripples(frame: Frame, center: Point, size: F64, stones: [Stone]) -> List<Tile> {
   var chance = random.new(1)
-  var tiles: List<Tile> = [square(center, size, stones[0])]
+  var tiles: List<Tile> = [square_tile(center, size, stones[0])]
   count = (frame.width * 0.55 / size).to_int_clamped()
   for i in 1..=count {
     depth = F64(i * stones.size) / F64(count) - 0.5
@@ -90,7 +90,7 @@ fn star(center: Point) -> List<Tile> {
     }
   })
 
-  rays + [square(center, 14.0, :marble)]
+  rays + [square_tile(center, 14.0, :marble)]
 }
 
 fn ground() -> List<Tile> {
@@ -117,7 +117,7 @@ fn crowd() -> List<Layer> {
     faces += face(head, locks[i % locks.size])
     gaze = Point.polar(4.0, (meeting_place - head).angle())
     for x in [-14.0, 14.0] {
-      pupils.push(square(head + Point(x, -6.0) + gaze, 7.0, :night))
+      pupils.push(square_tile(head + Point(x, -6.0) + gaze, 7.0, :night))
     }
   }
 
@@ -128,9 +128,9 @@ fn face(head: Point, hair: Stone) -> List<Tile> {
   features: List<Tile> = [
     Tile { from: head + Point(0.0, -30.0), to: head + Point(0.0, 18.0), width: 56.0, stone: :clay },
     Tile { from: head + Point(0.0, 18.0), to: head + Point(0.0, 31.0), width: 36.0, stone: :clay },
-    square(head + Point(-14.0, -6.0), 17.0, :marble),
-    square(head + Point(14.0, -6.0), 17.0, :marble),
-    square(head + Point(0.0, 17.0), 11.0, :porphyry),
+    square_tile(head + Point(-14.0, -6.0), 17.0, :marble),
+    square_tile(head + Point(14.0, -6.0), 17.0, :marble),
+    square_tile(head + Point(0.0, 17.0), 11.0, :porphyry),
   ]
   features
     + ring(head, 33.0, 15.0, _ => hair).filter(tile => max(tile.from.y, tile.to.y) < head.y + 16.0)

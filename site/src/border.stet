@@ -23,7 +23,7 @@ pub view BorderMosaic() {
       on.pull={show.seek(@timeline.time_at(value.x))}
     >
       <rect class="bed" x="-5" y="-11" width={border_width + 10.0} height="22"/>
-      <Aim/>
+      <AimedLength/>
       for instant in show.shared_instants {
         <rect
           class="tile shade-{shade(instant)}"
@@ -44,7 +44,7 @@ pub view BorderMosaic() {
 }
 
 // The outline of the border that the caption asks for.
-view Aim() {
+view AimedLength() {
   challenge = placard.caption.challenge else return
 
   for i, aim in challenge.aims key i {

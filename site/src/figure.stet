@@ -2,7 +2,7 @@
 import ./point { Point }
 import ./pose { Pose }
 import ./rig { Flyer }
-import ./tiles { Layer, Stone, Tile, square }
+import ./tiles { Layer, Stone, Tile, square_tile }
 
 const arm_length = 64.0
 
@@ -69,16 +69,16 @@ fn arm(shoulder: Point, hand: Point) -> List<Tile> {
 
 // A head in profile. Thirty years have turned her bun and his beard silver.
 fn head(flyer: Flyer, chest: F64) -> List<Tile> {
-  bun = square(Point(-25.0, -19.0), 17.0, :silver)
+  bun = square_tile(Point(-25.0, -19.0), 17.0, :silver)
   beard = Tile { from: Point(-4.0, 16.0), to: Point(18.0, 16.0), width: 13.0, stone: :silver }
   upright: List<Tile> = [
-    square(Point(17.0, 2.0), 8.0, :skin),
-    square(Point(1.0, 1.0), 30.0, :skin),
+    square_tile(Point(17.0, 2.0), 8.0, :skin),
+    square_tile(Point(1.0, 1.0), 30.0, :skin),
     Tile { from: Point(15.0, -16.0), to: Point(-8.0, -17.0), width: 10.0, stone: :silver },
     Tile { from: Point(-7.0, -19.0), to: Point(-16.0, -8.0), width: 12.0, stone: :silver },
     Tile { from: Point(-15.0, -10.0), to: Point(-12.0, 8.0), width: 12.0, stone: :silver },
     if flyer == :galla { bun } else { beard },
-    square(Point(8.0, -3.0), 5.0, :night),
+    square_tile(Point(8.0, -3.0), 5.0, :night),
   ]
 
   // A flyer who is level lifts their chin to look ahead.

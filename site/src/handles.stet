@@ -2,7 +2,7 @@
 // to the one that it began on.
 import ./figure { figure, outline_width }
 import ./ghosts { Ghosts }
-import ./motion { Step, arc, flyer_at, ghost_at, track }
+import ./motion { Step, arc, draggable_track, flyer_at, ghost_at }
 import ./performance { Performance }
 import ./point { Point }
 import ./pose { ghost_pose_at, mirrored, pose_at }
@@ -42,7 +42,7 @@ pub fn handle_at(performance: Performance, shown: Ghosts?, time: F64, point: Poi
 
 // The switch can be flipped in the middle of a drag, and then a ghost hands over to its flyer.
 pub fn Handle.trail(self, performance: Performance, shown: Ghosts?) -> List<Step> {
-  if @is_ghost and shown is some(ghosts) { return track(performance, ghosts, @flyer) }
+  if @is_ghost and shown is some(ghosts) { return draggable_track(performance, ghosts, @flyer) }
   arc(performance, @flyer)
 }
 
@@ -99,7 +99,7 @@ fn distance_to_ghost_or_track(
   time: F64,
   point: Point,
 ) -> F64 {
-  to_track = distance_to_trail(track(performance, ghosts, flyer), point)
+  to_track = distance_to_trail(draggable_track(performance, ghosts, flyer), point)
   if time < F64(ghosts.start) { return to_track }
 
   min(to_track, placed_ghost(performance, ghosts, flyer, time).rough_distance_to(point))

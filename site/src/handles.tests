@@ -123,7 +123,7 @@ fn gap_to(tiles: [List<Point>], point: Point) -> F64 {
     var crossings = 0
     for i, from in corners {
       to = corners[(i + 1) % 4]
-      gap = min(gap, Step { instant: 0, from, to, metal: :pale }.distance_to(point) - 4.5)
+      gap = min(gap, Step { instant: 0, from, to, metal: :undrawn }.distance_to(point) - 4.5)
       if (from.y > point.y) != (to.y > point.y)
           and from.toward(to, (point.y - from.y) / (to.y - from.y)).x > point.x {
         crossings += 1

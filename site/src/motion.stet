@@ -46,9 +46,9 @@ pub fn slow_motion_rate(shared_instants: [Int], time: F64) -> F64 {
   0.2 + 0.8 * (outside / 25.0).clamp(0.0, 1.0)
 }
 
-// Gold is for an instant when both fly, thin gold for the rest of a flyer's arc, and pale for a
-// ghost.
-pub type Metal = gold | thin_gold | pewter | pale
+// Gold is for an instant when both fly, thin gold for the rest of a flyer's arc, and pewter for any
+// other instant. A tile that's only there to be pressed and dragged along is undrawn.
+pub type Metal = gold | thin_gold | pewter | undrawn
 
 // One tile of a trail, which reaches from where someone is at an instant to where they are next.
 pub data Step { key instant: Int, from: Point, to: Point, metal: Metal }
@@ -85,9 +85,9 @@ pub fn drift(performance: Performance, viewer: Flyer) -> List<Step> {
   )
 }
 
-// The path that the audience sees a flyer's ghost take.
-pub fn track(performance: Performance, ghosts: Ghosts, flyer: Flyer) -> List<Step> {
-  trail(performance, scene => ghosts.place(flyer, scene.instant), _ => :pale)
+// A ghost's track, for a press or a drag. `Track` draws the same tiles as the dashes of one line.
+pub fn draggable_track(performance: Performance, ghosts: Ghosts, flyer: Flyer) -> List<Step> {
+  trail(performance, scene => ghosts.place(flyer, scene.instant), _ => :undrawn)
     .filter(step => step.instant >= ghosts.start)
 }
 

@@ -35,7 +35,7 @@ pub fn Tile.rough_distance_to(self, point: Point) -> F64 {
 // Tiles that are set together, over any earlier layer.
 pub type Layer = List<Tile>
 
-pub fn square(center: Point, size: F64, stone: Stone) -> Tile {
+pub fn square_tile(center: Point, size: F64, stone: Stone) -> Tile {
   half = Point(size / 2.0, 0.0)
   Tile { from: center - half, to: center + half, width: size, stone }
 }

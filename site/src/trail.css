@@ -1,4 +1,4 @@
-/* The dashes leave a joint at each end of a tile. */
+/* The dashes leave a joint at each end of a tile. They add up to its pathLength in trail.stet. */
 line { stroke: var(--leaf); stroke-dasharray: 0 0.8 8.4 0.8 }
 
 .gold { stroke-width: 28 }

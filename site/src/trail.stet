@@ -5,6 +5,7 @@ import ./show
 pub view Trail(steps: [Step], ...g) {
   <g class="trail" ...>
     for step in steps {
+      // The dashes in trail.css take every tile to be 10 long, which `pathLength` makes it.
       <line
         class="{step.metal.name} shade-{shade(step.instant)}"
         class.lit={step.instant <= show.instant}

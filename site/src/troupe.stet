@@ -52,6 +52,7 @@ view Spark() {
 
   hand = flyer_at(show.performance, :galla, show.time) + Point.of(Flyer.galla.outstretched_hand())
 
+  // The rays are dashes in troupe.css, which repeat every 4. So a `pathLength` of 64 makes 16 rays.
   <circle
     class="spark"
     cx={hand.x}
