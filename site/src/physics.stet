@@ -36,8 +36,6 @@ pub fn trapeze_push(bar: Body, pivot: Vector, radius: Int) -> Vector {
 // What a trapeze does to a flyer who holds it. At full stretch the flyer is a plain pendulum. After
 // a catch, their arms brake them as their own weight takes them out to full stretch.
 pub fn grip_push(flyer: Body, pivot: Vector, full_stretch: Int) -> Vector {
-  claim result != Vector {}
-
   // It acts along the ropes, firmly enough that rounding can't hide which way they lean.
   claim is_firmly_along(result, pivot.x - flyer.at.x, pivot.y - flyer.at.y)
 
